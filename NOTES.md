@@ -1,0 +1,17 @@
+# Notes
+
+## Open questions
+SPEC.md is a short brief. These are the places where it could be read another way, and what was chosen.
+
+- **Which side of a lopsided uncertainty sets the decimal place?** The smaller nonzero one, so that neither side vanishes or is inflated. The larger side may then show more digits than the policy asks for, as in `10.000 +5.000/-0.003`.
+- **Is engineering notation a third notation, or a choice of exponent?** A choice of exponent, which goes with both the plus-minus and the parenthesized form.
+- **May engineering notation pad with zeros that aren't significant?** No. 470 ± 50 at one digit is `(0.47 ± 0.05) × 10³`, though its first digit is then after the point.
+- **How long may a number be?** The brief gives no limit, but the 12 characters of `1e2000000000` could ask for gigabytes of output. So reading text has a `max_digits` option, which is 5,000 unless the caller raises it.
+
+## Rules that must always hold
+1. My value and its uncertainty end at the same decimal place, even when rounding carries into a new digit.
+2. An uncertainty that isn't zero never prints as zero.
+3. My uncertainty has the significant digits that I asked for, and trailing zeros are kept.
+4. What's printed is my own number, rounded once, in decimal.
+5. An exponent or a prefix never changes the quantity, and one that's chosen for me never adds zeros that weren't measured.
+6. Every row of a column has the same exponent, and keeps its own precision.
