@@ -1,0 +1,81 @@
+// Exact decimal numbers. Nothing here goes through binary floating point, so 2.675 is a true tie.
+
+import big
+import decimal
+
+// Why an input was refused.
+pub type Problem = not_a_number(Text) | too_many_digits(MaxDigits) | not_finite
+
+pub Problem is Shown {
+  fn text(self) -> Text {
+    match self {
+      :not_a_number(text) => "\"{text}\" isn't a decimal number"
+      :too_many_digits(limit) => "a number has more than {limit} digits in full (see max_digits)"
+      :not_finite => "a number is infinite or NaN"
+    }
+  }
+}
+
+// How many digits a number may have when it's written out with no exponent. The top of the range
+// is the largest exponent that a Number can hold.
+pub type MaxDigits = Int where 1 <= it <= 0x7fff_ffff
+
+pub const default_max_digits: MaxDigits = 5_000
+
+// A decimal place, as the power of ten that its digit stands for: 0 for ones and -2 for hundredths.
+// The range has room for any i32 exponent, moved by any number of digits that fits in memory.
+pub type Place = Int where -(1 << 58) <= it <= 1 << 58
+
+// The number `coefficient` × 10^`exponent`. It keeps its trailing zeros, so 1.50 isn't `==` 1.5.
+pub data Number { coefficient: big.Integer, exponent: i32 }
+
+// Returns `coefficient` × 10^`exponent`, so `Number(150, -2)` is 1.50.
+pub fn Number.new(coefficient: Int, exponent: i32 = 0) -> Number {
+  Number { coefficient: big.Integer.from_int(coefficient), exponent }
+}
+
+// Reads text such as "-12.50", ".5" or "6.674e-11". Whitespace around it is ignored.
+pub fn Number.parse(text: Str, max_digits: MaxDigits = default_max_digits) -> Number fails Problem {
+  written = decimal.split(text.trim()) else fail :not_a_number(text)
+  digits = written.digits()
+  exponent = written.scale()
+
+  // Without this, a few characters such as "1e2000000000" could ask for gigabytes of output.
+  digits_in_full = max(digits.size + exponent, 0) + max(-exponent, 0)
+  if digits_in_full > max_digits { fail :too_many_digits(max_digits) }
+
+  magnitude = big.Nat.parse_decimal(digits, max_digits) else panic("the digits were checked")
+  Number {
+    coefficient: big.Integer.from_sign_and_magnitude(written.is_negative, magnitude),
+    exponent: i32(exponent),
+  }
+}
+
+// Returns the decimal that a float prints as, so 0.1 is exactly one tenth.
+pub fn Number.of_float(float: F64) -> Number fails Problem {
+  (coefficient, exponent) = float.decimal_digits() else fail :not_finite
+  Number(coefficient, i32(exponent))
+}
+
+// Rounds the number at `place`, and returns how many units of that place it comes to. So 1.236 is
+// 124 at place -2, and 12360 at place -4.
+internal fn Number.count_at(self, place: Place, mode: Round) -> big.Integer {
+  claim @rounds_to(result.value(), place, mode)
+
+  if place <= @exponent { return @coefficient.mul(ten_to(@exponent - place)) }
+  @coefficient.div_rounded(ten_to(place - @exponent), mode) else panic("a power of ten isn't 0")
+}
+
+fn ten_to(n: Int) -> big.Integer {
+  require n >= 0
+  claim result.value() == big.power(10, n)
+
+  big.Integer.from_int(10).pow(Size.of(n) else panic("no number has 2^56 digits"))
+}
+
+// Whether the exact number, rounded just once at `place`, is `count` units of that place. A power
+// with a negative exponent is 1, so only one of these two takes effect.
+pub spec fn Number.rounds_to(self, count: Int, place: Int, mode: Round) -> Bool {
+  dividend = @coefficient.value() * big.power(10, @exponent - place)
+  big.is_rounded_quotient(count, dividend, big.power(10, place - @exponent), mode)
+}

@@ -1,0 +1,54 @@
+test "text is read exactly, with its trailing zeros" {
+  expect Number.parse("-12.50") == Number(-1250, -2)
+  expect Number.parse("+.5") == Number(5, -1)
+  expect Number.parse("5.") == Number(5)
+  expect Number.parse("6.674E-11") == Number(6674, -14)
+  expect Number.parse(" 1e3\r\n") == Number(1, 3)
+  expect Number.parse("-0.0") == Number(0, -1)
+}
+
+test "a number may have more digits than an Int or a float" {
+  number = Number.parse("3.14159265358979323846264338327950288")
+  expect "{number.coefficient}" == "314159265358979323846264338327950288"
+  expect number.exponent == -35
+}
+
+test "anything but a decimal number is refused" {
+  text = each("", " ", ".", "-", "e5", "1e", "1,5", "1 000", "1.2.3", "--1", "0x10", "inf", "NaN")
+  expect Number.parse(text) fails :not_a_number(_)
+}
+
+test "a number that's too long in full is refused, unless the caller allows it" {
+  expect Number.parse("1e4999") == Number(1, 4999)
+  expect Number.parse("1e-5000") == Number(1, -5000)
+  text = each("1e5000", "1e-5001", "1e99999999999999999999999", "1e-99999999999999999999999")
+  expect Number.parse(text) fails :too_many_digits(5000)
+  expect Number.parse("9".repeat(5001)) fails :too_many_digits(5000)
+  expect Number.parse("9".repeat(5001), max_digits: 5001).exponent == 0
+  expect Number.parse("1e5000", max_digits: 5001) == Number(1, 5000)
+}
+
+test "any coefficient and exponent read back" (coefficient: Int, exponent: i8) {
+  expect Number.parse("{coefficient}e{exponent}") == Number(coefficient, exponent)
+}
+
+test "a float is the decimal that it prints as" {
+  expect Number.of_float(2.675) == Number(2675, -3)
+  expect Number.of_float(-5e-324) == Number(-5, -324)
+  expect Number.of_float(each(F64.infinity(), -F64.infinity(), 0.0 / 0.0)) fails :not_finite
+}
+
+test "a number is counted in units of any place" {
+  number = Number(-1245, -3)
+  expect number.count_at(-5, :half_up).to_int() == -124500
+  expect number.count_at(-2, :half_up).to_int() == -125
+  expect number.count_at(-2, :half_even).to_int() == -124
+  expect number.count_at(4, :half_up).to_int() == 0
+  expect number.count_at(4, :up).to_int() == -1
+}
+
+test "a problem says what was wrong" {
+  expect "{Problem.not_a_number("1,5")}" == `"1,5" isn't a decimal number`
+  expect "{Problem.too_many_digits(9)}"
+    == "a number has more than 9 digits in full (see max_digits)"
+}
