@@ -2,6 +2,7 @@
 
 pub module
 
+import ./src/measurement
 import ./src/number
 
 must only panic explicitly
@@ -9,3 +10,5 @@ must only panic explicitly
 pub type Number = number.Number
 pub type MaxDigits = number.MaxDigits
 pub type Problem = number.Problem
+
+pub type Measurement = measurement.Measurement

@@ -4,7 +4,11 @@ import big
 import decimal
 
 // Why an input was refused.
-pub type Problem = not_a_number(Text) | too_many_digits(MaxDigits) | not_finite
+pub type Problem =
+  | not_a_number(Text)
+  | too_many_digits(MaxDigits)
+  | not_finite
+  | negative_uncertainty
 
 pub Problem is Shown {
   fn text(self) -> Text {
@@ -12,6 +16,7 @@ pub Problem is Shown {
       :not_a_number(text) => "\"{text}\" isn't a decimal number"
       :too_many_digits(limit) => "a number has more than {limit} digits in full (see max_digits)"
       :not_finite => "a number is infinite or NaN"
+      :negative_uncertainty => "an uncertainty can't be negative"
     }
   }
 }

@@ -1,0 +1,47 @@
+// A value with its uncertainty, as the caller gave them.
+
+import ./number { Number, Problem }
+
+// The value may be as much as `plus` higher, or `minus` lower. If both are zero, it's exact.
+pub type Measurement {
+  pub readonly value: Number,
+  pub readonly plus: Number,
+  pub readonly minus: Number,
+}
+  claim not @plus.coefficient.negative and not @minus.coefficient.negative
+
+pub Measurement is Equal
+
+// Returns `value` ± `uncertainty`.
+pub fn Measurement.new(value: Number, uncertainty: Number) -> Measurement fails Problem {
+  Measurement.lopsided(value, uncertainty, uncertainty)
+}
+
+// Returns `value` +`plus`/-`minus`. Both are distances from the value.
+pub fn Measurement.lopsided(value: Number, plus: Number, minus: Number) -> Measurement
+    fails Problem {
+  claim fails == (plus.coefficient.negative or minus.coefficient.negative)
+  claim if succeeds {
+    result.value == value and result.plus == plus and result.minus == minus
+  }
+
+  // In some fields a negative side means that both shifts point the same way, so dropping its sign
+  // could report the wrong interval.
+  if plus.coefficient.negative or minus.coefficient.negative { fail :negative_uncertainty }
+  Measurement { value, plus, minus }
+}
+
+// Reads `value` ± `uncertainty`, each as `Number.parse` does.
+pub fn Measurement.parse(value: Str, uncertainty: Str) -> Measurement fails Problem {
+  Measurement(Number.parse(value), Number.parse(uncertainty))
+}
+
+// Reads `value` +`plus`/-`minus`, each as `Number.parse` does.
+pub fn Measurement.parse_lopsided(value: Str, plus: Str, minus: Str) -> Measurement fails Problem {
+  Measurement.lopsided(Number.parse(value), Number.parse(plus), Number.parse(minus))
+}
+
+// Returns `value` ± `uncertainty`, each as the decimal that it prints as.
+pub fn Measurement.of_floats(value: F64, uncertainty: F64) -> Measurement fails Problem {
+  Measurement(Number.of_float(value), Number.of_float(uncertainty))
+}

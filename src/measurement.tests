@@ -1,0 +1,24 @@
+test "a symmetric uncertainty is on both sides" {
+  measurement = Measurement.parse("-9.81", "0.03")
+  expect measurement.value == Number(-981, -2)
+  expect measurement.plus == Number(3, -2) and measurement.minus == Number(3, -2)
+  expect Measurement.of_floats(-9.81, 0.03) == measurement
+}
+
+test "a lopsided uncertainty keeps its sides apart" {
+  measurement = Measurement.parse_lopsided("125.1", "0.4", "0.2")
+  expect measurement.plus == Number(4, -1) and measurement.minus == Number(2, -1)
+}
+
+test "a negative uncertainty is refused on either side" {
+  expect Measurement.parse("1", "-0.1") fails :negative_uncertainty
+  expect Measurement.of_floats(1.0, -0.1) fails :negative_uncertainty
+  expect Measurement.parse_lopsided("1", "-0.1", "0.1") fails :negative_uncertainty
+  expect Measurement.parse_lopsided("1", "0.1", "-0.1") fails :negative_uncertainty
+  expect Measurement.of_floats(1.0, -0.0).plus == Number(0)
+}
+
+test "a bad number is named" {
+  expect Measurement.parse("1", "n/a") fails :not_a_number("n/a")
+  expect Measurement.of_floats(1.0, F64.infinity()) fails :not_finite
+}
