@@ -4,11 +4,21 @@ pub module
 
 import ./src/measurement
 import ./src/number
+import ./src/policy
+import ./src/rounded
 
 must only panic explicitly
+
+pub type Place = number.Place
 
 pub type Number = number.Number
 pub type MaxDigits = number.MaxDigits
 pub type Problem = number.Problem
 
 pub type Measurement = measurement.Measurement
+pub type Rounded = rounded.Rounded
+
+pub type Policy = policy.Policy
+pub type Digits = policy.Digits
+pub type DigitCount = policy.DigitCount
+pub type Ties = policy.Ties

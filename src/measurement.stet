@@ -1,6 +1,8 @@
 // A value with its uncertainty, as the caller gave them.
 
 import ./number { Number, Problem }
+import ./policy { Policy }
+import ./rounded { Rounded }
 
 // The value may be as much as `plus` higher, or `minus` lower. If both are zero, it's exact.
 pub type Measurement {
@@ -45,3 +47,6 @@ pub fn Measurement.parse_lopsided(value: Str, plus: Str, minus: Str) -> Measurem
 pub fn Measurement.of_floats(value: F64, uncertainty: F64) -> Measurement fails Problem {
   Measurement(Number.of_float(value), Number.of_float(uncertainty))
 }
+
+// Rounds the uncertainty as the policy says, and then the value at the same place.
+pub fn Measurement.round(self, policy: Policy = Policy {}) -> Rounded { Rounded(self, policy) }

@@ -62,6 +62,12 @@ pub fn Number.of_float(float: F64) -> Number fails Problem {
   Number(coefficient, i32(exponent))
 }
 
+// Returns the place of the number's first digit, which is -2 for 0.035.
+internal fn Number.leading_place(self) -> Int { @exponent + digit_count(@coefficient) - 1 }
+
+// Returns how many digits a whole number has. Zero has one.
+internal fn digit_count(whole: big.Integer) -> Size { whole.magnitude.decimal().size }
+
 // Rounds the number at `place`, and returns how many units of that place it comes to. So 1.236 is
 // 124 at place -2, and 12360 at place -4.
 internal fn Number.count_at(self, place: Place, mode: Round) -> big.Integer {

@@ -1,0 +1,45 @@
+// How many digits an uncertainty keeps, and so at which decimal place it ends.
+
+import ./number { Number, Place }
+
+pub type DigitCount = u8 where it >= 1
+
+// How many significant digits an uncertainty keeps.
+pub type Digits = significant(DigitCount)
+
+// Which way a number goes when it's exactly halfway.
+pub table Ties   | mode: Round {
+  away_from_zero | :half_up
+  to_even        | :half_even
+}
+
+pub data Policy {
+  digits: Digits = :significant(2),
+  ties: Ties = :away_from_zero,
+  // Never understates an uncertainty, so 0.121 becomes 0.13. The value still goes to the nearest.
+  rounds_uncertainty_up: Bool = false,
+}
+
+internal fn Policy.uncertainty_mode(self) -> Round {
+  if @rounds_uncertainty_up { :up } else { @ties.mode }
+}
+
+// Returns the place at which an uncertainty ends, or none for zero, which has no significant
+// digits.
+internal fn Policy.place_for(self, uncertainty: Number) -> Place? {
+  require not uncertainty.coefficient.negative
+
+  if uncertainty.coefficient.is_zero() { return none }
+  match @digits {
+    :significant(count) => place_of_digit(uncertainty, count, @uncertainty_mode())
+  }
+}
+
+// Returns the place at which rounding leaves exactly `count` digits.
+fn place_of_digit(uncertainty: Number, count: DigitCount, mode: Round) -> Place {
+  place = uncertainty.leading_place() - count + 1
+
+  // At two digits 0.0996 would come out as 0.100, which has three. So the last place moves up too.
+  carries = number.digit_count(uncertainty.count_at(place, mode)) > count
+  if carries { place + 1 } else { place }
+}

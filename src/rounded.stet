@@ -1,0 +1,38 @@
+// A measurement that has been rounded to the digits that it supports.
+
+import big
+import ./measurement { Measurement }
+import ./number { Place }
+import ./policy { Policy }
+
+// The value and both sides of its uncertainty are whole counts of the one `place`, so they can't
+// end at different places. 9.81 ± 0.03 is 981 ± 3 at place -2.
+pub type Rounded {
+  pub readonly place: Place,
+  pub readonly value: big.Integer,
+  pub readonly plus: big.Integer,
+  pub readonly minus: big.Integer,
+}
+
+pub Rounded is Equal
+
+// Each count is rounded from the caller's own number, since rounding in stages can be off by one.
+internal fn Rounded.new(measurement: Measurement, policy: Policy) -> Rounded {
+  place = last_place(measurement, policy)
+  Rounded {
+    place,
+    value: measurement.value.count_at(place, policy.ties.mode),
+    plus: measurement.plus.count_at(place, policy.uncertainty_mode()),
+    minus: measurement.minus.count_at(place, policy.uncertainty_mode()),
+  }
+}
+
+// The side that needs the finer place decides, so that neither is rounded away. An exact value
+// keeps the digits that it was given with.
+fn last_place(measurement: Measurement, policy: Policy) -> Place {
+  match (policy.place_for(measurement.plus), policy.place_for(measurement.minus)) {
+    (some(plus), some(minus)) => min(plus, minus)
+    (some(place), none) | (none, some(place)) => place
+    (none, none) => measurement.value.exponent
+  }
+}
