@@ -1,11 +1,15 @@
 // How many digits an uncertainty keeps, and so at which decimal place it ends.
 
+import big
 import ./number { Number, Place }
 
 pub type DigitCount = u8 where it >= 1
 
 // How many significant digits an uncertainty keeps.
-pub type Digits = significant(DigitCount)
+// - `significant(n)`: always n.
+// - `pdg`: the Particle Data Group's rule, which goes by the first three digits. It keeps two for
+//   100 to 354 and one for 355 to 949, and rounds 950 to 999 up to 1000, of which it keeps two.
+pub type Digits = significant(DigitCount) | pdg
 
 // Which way a number goes when it's exactly halfway.
 pub table Ties   | mode: Round {
@@ -32,6 +36,7 @@ internal fn Policy.place_for(self, uncertainty: Number) -> Place? {
   if uncertainty.coefficient.is_zero() { return none }
   match @digits {
     :significant(count) => place_of_digit(uncertainty, count, @uncertainty_mode())
+    :pdg => pdg_place(uncertainty)
   }
 }
 
@@ -42,4 +47,11 @@ fn place_of_digit(uncertainty: Number, count: DigitCount, mode: Round) -> Place 
   // At two digits 0.0996 would come out as 0.100, which has three. So the last place moves up too.
   carries = number.digit_count(uncertainty.count_at(place, mode)) > count
   if carries { place + 1 } else { place }
+}
+
+// A carry leaves this place alone, since the rule wants 0.096 to become 0.10.
+fn pdg_place(uncertainty: Number) -> Place {
+  leading = uncertainty.leading_place()
+  first_three = uncertainty.count_at(leading - 2, :down)
+  if first_three.compare(big.Integer.from_int(355)) < 0 { leading - 1 } else { leading }
 }

@@ -57,3 +57,18 @@ test "an exact value keeps its digits" {
   expect counts(Measurement.parse("1.500", "0")) == "1500 0 0 e-3"
   expect counts(Measurement.parse("6.02214076e23", "0.0")) == "602214076 0 0 e15"
 }
+
+test "the Particle Data Group's rule changes at 355 and 950" {
+  pdg = Policy { digits: :pdg }
+
+  // These two are the examples in the Review of Particle Physics.
+  expect counts(Measurement.parse("0.827", "0.119"), pdg) == "83 12 12 e-2"
+  expect counts(Measurement.parse("0.827", "0.367"), pdg) == "8 4 4 e-1"
+
+  expect counts(Measurement.parse("0.827", "0.1"), pdg) == "83 10 10 e-2"
+  expect counts(Measurement.parse("0.827", "0.35499"), pdg) == "83 35 35 e-2"
+  expect counts(Measurement.parse("0.827", "0.355"), pdg) == "8 4 4 e-1"
+  expect counts(Measurement.parse("0.827", "0.94999"), pdg) == "8 9 9 e-1"
+  expect counts(Measurement.parse("0.827", "0.95"), pdg) == "8 10 10 e-1"
+  expect counts(Measurement.parse("0.827", "0.9999"), pdg) == "8 10 10 e-1"
+}
