@@ -2,6 +2,7 @@
 
 import big
 import decimal
+import ./exact
 
 // Why an input was refused.
 pub type Problem =
@@ -66,15 +67,22 @@ pub fn Number.of_float(float: F64) -> Number fails Problem {
 internal fn Number.leading_place(self) -> Int { @exponent + digit_count(@coefficient) - 1 }
 
 // Returns how many digits a whole number has. Zero has one.
-internal fn digit_count(whole: big.Integer) -> Size { whole.magnitude.decimal().size }
+internal fn digit_count(whole: big.Integer) -> Size {
+  claim result == exact.digit_count(whole.magnitude.value())
+
+  whole.magnitude.decimal().size
+}
 
 // Rounds the number at `place`, and returns how many units of that place it comes to. So 1.236 is
 // 124 at place -2, and 12360 at place -4.
 internal fn Number.count_at(self, place: Place, mode: Round) -> big.Integer {
-  claim @rounds_to(result.value(), place, mode)
+  claim result.value() == exact.units(self, place, mode)
 
   if place <= @exponent { return @coefficient.mul(ten_to(@exponent - place)) }
-  @coefficient.div_rounded(ten_to(place - @exponent), mode) else panic("a power of ten isn't 0")
+  divisor = ten_to(place - @exponent)
+  count = @coefficient.div_rounded(divisor, mode) else panic("a power of ten isn't 0")
+  proof exact.rounding_is_unique(count.value(), @coefficient.value(), divisor.value(), mode)
+  count
 }
 
 fn ten_to(n: Int) -> big.Integer {
@@ -82,11 +90,4 @@ fn ten_to(n: Int) -> big.Integer {
   claim result.value() == big.power(10, n)
 
   big.Integer.from_int(10).pow(Size.of(n) else panic("no number has 2^56 digits"))
-}
-
-// Whether the exact number, rounded just once at `place`, is `count` units of that place. A power
-// with a negative exponent is 1, so only one of these two takes effect.
-pub spec fn Number.rounds_to(self, count: Int, place: Int, mode: Round) -> Bool {
-  dividend = @coefficient.value() * big.power(10, @exponent - place)
-  big.is_rounded_quotient(count, dividend, big.power(10, place - @exponent), mode)
 }

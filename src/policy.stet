@@ -1,6 +1,7 @@
 // How many digits an uncertainty keeps, and so at which decimal place it ends.
 
 import big
+import ./exact
 import ./number { Number, Place }
 
 pub type DigitCount = u8 where it >= 1
@@ -32,6 +33,11 @@ internal fn Policy.uncertainty_mode(self) -> Round {
 // digits.
 internal fn Policy.place_for(self, uncertainty: Number) -> Place? {
   require not uncertainty.coefficient.negative
+  claim (result is none) == (uncertainty.coefficient.value() == 0)
+  claim if result is some(place) {
+    kept = exact.units(uncertainty, place, @uncertainty_mode())
+    kept >= 1 and if @digits is :significant(count) { exact.has_digits(kept, count) }
+  }
 
   if uncertainty.coefficient.is_zero() { return none }
   match @digits {
@@ -42,6 +48,10 @@ internal fn Policy.place_for(self, uncertainty: Number) -> Place? {
 
 // Returns the place at which rounding leaves exactly `count` digits.
 fn place_of_digit(uncertainty: Number, count: DigitCount, mode: Round) -> Place {
+  proved require uncertainty.coefficient.value() > 0, mode is :half_up | :half_even | :up
+  claim exact.has_digits(exact.units(uncertainty, result, mode), count)
+
+  proof exact.a_carry_moves_one_place(uncertainty, count, mode)
   place = uncertainty.leading_place() - count + 1
 
   // At two digits 0.0996 would come out as 0.100, which has three. So the last place moves up too.
@@ -51,6 +61,12 @@ fn place_of_digit(uncertainty: Number, count: DigitCount, mode: Round) -> Place 
 
 // A carry leaves this place alone, since the rule wants 0.096 to become 0.10.
 fn pdg_place(uncertainty: Number) -> Place {
+  proved require uncertainty.coefficient.value() > 0
+  claim every mode: Round { exact.units(uncertainty, result, mode) >= 1 } by {
+    exact.keeps_its_digits(uncertainty, 1, mode)
+    exact.keeps_its_digits(uncertainty, 2, mode)
+  }
+
   leading = uncertainty.leading_place()
   first_three = uncertainty.count_at(leading - 2, :down)
   if first_three.compare(big.Integer.from_int(355)) < 0 { leading - 1 } else { leading }

@@ -1,6 +1,7 @@
 // A measurement that has been rounded to the digits that it supports.
 
 import big
+import ./exact
 import ./measurement { Measurement }
 import ./number { Place }
 import ./policy { Policy }
@@ -18,6 +19,23 @@ pub Rounded is Equal
 
 // Each count is rounded from the caller's own number, since rounding in stages can be off by one.
 internal fn Rounded.new(measurement: Measurement, policy: Policy) -> Rounded {
+  spec mode = policy.uncertainty_mode()
+
+  // All three are the caller's numbers, rounded once at the same place.
+  claim result.value.value() == exact.units(measurement.value, result.place, policy.ties.mode)
+  claim result.plus.value() == exact.units(measurement.plus, result.place, mode)
+  claim result.minus.value() == exact.units(measurement.minus, result.place, mode)
+
+  // No uncertainty is lost or invented.
+  claim (result.plus.value() > 0) == (measurement.plus.coefficient.value() > 0)
+  claim (result.minus.value() > 0) == (measurement.minus.coefficient.value() > 0)
+
+  // The smaller side that isn't zero has exactly the digits that were asked for.
+  claim if policy.digits is :significant(count) {
+    smaller = smaller_nonzero(result.plus.value(), result.minus.value())
+    smaller == 0 or exact.has_digits(smaller, count)
+  }
+
   place = last_place(measurement, policy)
   Rounded {
     place,
@@ -35,4 +53,8 @@ fn last_place(measurement: Measurement, policy: Policy) -> Place {
     (some(place), none) | (none, some(place)) => place
     (none, none) => measurement.value.exponent
   }
+}
+
+spec fn smaller_nonzero(a: Int, b: Int) -> Int {
+  if a == 0 or b == 0 { max(a, b) } else { min(a, b) }
 }

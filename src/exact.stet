@@ -1,0 +1,134 @@
+// What rounding means, for the other modules' claims, and the facts that their proofs need.
+// None of this runs.
+
+import big { is_rounded_quotient, power }
+import ./number { Number }
+
+// How many units of `place` the exact number comes to, when it's rounded once. A power with a
+// negative exponent is 1, so only one of these two takes effect.
+pub spec fn units(number: Number, place: Int, mode: Round) -> Int {
+  dividend = number.coefficient.value() * power(10, number.exponent - place)
+  rounded_quotient(dividend, power(10, place - number.exponent), mode)
+}
+
+pub spec fn rounded_quotient(dividend: Int, divisor: Int, mode: Round) -> Int {
+  opaque
+
+  require divisor > 0
+  claim is_rounded_quotient(result, dividend, divisor, mode)
+
+  below = dividend.floor_div(divisor)
+  if is_rounded_quotient(below, dividend, divisor, mode) { below } else { below + 1 }
+}
+
+// Whether `n` is a positive number of exactly `count` digits.
+pub spec fn has_digits(n: Int, count: Int) -> Bool { power(10, count - 1) <= n < power(10, count) }
+
+pub spec fn digit_count(n: Int) -> Int {
+  require n >= 0
+  claim result >= 1
+  claim if n > 0 { has_digits(n, result) } by { decimal_has_its_digits(n) }
+
+  decimal(n).size
+}
+
+// The place of a number's `nth` significant digit, where the first is 1.
+pub spec fn place_of(number: Number, nth: Int) -> Int {
+  number.exponent + digit_count(number.coefficient.magnitude.value()) - nth
+}
+
+proof fn decimal_has_its_digits(n: Int) {
+  require n >= 0
+  decreases n
+  claim if n > 0 { has_digits(n, decimal(n).size) }
+
+  if n >= 10 { decimal_has_its_digits(n / 10) }
+}
+
+pub proof fn power_grows(low: Int, high: Int) {
+  decreases max(high, 0)
+  claim if low <= high { power(10, low) <= power(10, high) }
+
+  if low < high and high > 0 { power_grows(low, high - 1) }
+}
+
+pub proof fn rounding_is_unique(quotient: Int, dividend: Int, divisor: Int, mode: Round) {
+  require divisor > 0, is_rounded_quotient(quotient, dividend, divisor, mode)
+  claim quotient == rounded_quotient(dividend, divisor, mode)
+
+  other = rounded_quotient(dividend, divisor, mode)
+  prove quotient - 1 <= other <= quotient + 1
+}
+
+// Rounding at a number's `count`th digit leaves that many digits, or else carries to exactly the
+// next power of ten.
+pub proof fn keeps_its_digits(number: Number, count: Int, mode: Round) {
+  require number.coefficient.value() > 0, count >= 1
+  claim power(10, count - 1) <= units(number, place_of(number, count), mode) <= power(10, count)
+  claim if digit_count(number.coefficient.value()) <= count {
+    units(number, place_of(number, count), mode) < power(10, count)
+  }
+
+  size = digit_count(number.coefficient.value())
+  if size <= count {
+    big.exponents_add(10, size - 1, count - size)
+    big.exponents_add(10, size, count - size)
+  } else {
+    big.exponents_add(10, count - 1, size - count)
+    big.exponents_add(10, count, size - count)
+  }
+}
+
+// If it does carry, then rounding one place higher leaves `count` digits.
+pub proof fn a_carry_moves_one_place(number: Number, count: Int, mode: Round) {
+  require number.coefficient.value() > 0, count >= 1, mode is :half_up | :half_even | :up
+
+  spec place = place_of(number, count)
+  claim if digit_count(units(number, place, mode).abs()) > count {
+    has_digits(units(number, place + 1, mode), count)
+  } else {
+    has_digits(units(number, place, mode), count)
+  }
+
+  keeps_its_digits(number, count, mode)
+  kept = units(number, place, mode)
+  power_grows(count, digit_count(kept) - 1)
+  power_grows(digit_count(kept), count)
+  if digit_count(kept) > count {
+    dropped = digit_count(number.coefficient.value()) - count
+    big.exponents_add(10, count, dropped)
+    prove units(number, place + 1, mode) == power(10, count - 1)
+  }
+}
+
+// A number never comes to fewer units of a finer place.
+pub proof fn finer_place_counts_more(number: Number, fine: Int, coarse: Int, mode: Round) {
+  about units(number, fine, mode), units(number, coarse, mode)
+
+  require number.coefficient.value() >= 0, fine <= coarse
+
+  claim units(number, fine, mode) >= units(number, coarse, mode)
+
+  power_grows(number.exponent - coarse, number.exponent - fine)
+  power_grows(fine - number.exponent, coarse - number.exponent)
+  larger_quotient_rounds_higher(
+    number.coefficient.value() * power(10, number.exponent - coarse),
+    power(10, coarse - number.exponent),
+    number.coefficient.value() * power(10, number.exponent - fine),
+    power(10, fine - number.exponent),
+    mode,
+  )
+}
+
+proof fn larger_quotient_rounds_higher(a: Int, b: Int, c: Int, d: Int, mode: Round) {
+  require 0 <= a <= c, 0 < d <= b
+  claim rounded_quotient(a, b, mode) <= rounded_quotient(c, d, mode)
+
+  low = rounded_quotient(a, b, mode)
+  high = rounded_quotient(c, d, mode)
+  prove high >= 0
+  if high < low {
+    prove high * d <= high * b
+    prove high * b + b <= low * b
+  }
+}
