@@ -6,6 +6,7 @@ import ./src/measurement
 import ./src/number
 import ./src/policy
 import ./src/rounded
+import ./src/style
 
 must only panic explicitly
 
@@ -22,3 +23,7 @@ pub type Policy = policy.Policy
 pub type Digits = policy.Digits
 pub type DigitCount = policy.DigitCount
 pub type Ties = policy.Ties
+
+pub type Style = style.Style
+pub type Notation = style.Notation
+pub type Symbols = style.Symbols

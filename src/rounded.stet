@@ -4,7 +4,9 @@ import big
 import ./exact
 import ./measurement { Measurement }
 import ./number { Place }
+import ./plain
 import ./policy { Policy }
+import ./style { Style }
 
 // The value and both sides of its uncertainty are whole counts of the one `place`, so they can't
 // end at different places. 9.81 ± 0.03 is 981 ± 3 at place -2.
@@ -16,6 +18,13 @@ pub type Rounded {
 }
 
 pub Rounded is Equal
+
+pub Rounded is Shown {
+  fn text(self) -> Text { @to_text() }
+}
+
+// Writes the measurement as plain text, such as "9.813 ± 0.030".
+pub fn Rounded.to_text(self, style: Style = Style {}) -> Text { plain.quantity(self, style) }
 
 // Each count is rounded from the caller's own number, since rounding in stages can be off by one.
 internal fn Rounded.new(measurement: Measurement, policy: Policy) -> Rounded {
