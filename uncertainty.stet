@@ -10,9 +10,8 @@ import ./src/style
 
 must only panic explicitly
 
-pub type Place = number.Place
-
 pub type Number = number.Number
+pub type Place = number.Place
 pub type MaxDigits = number.MaxDigits
 pub type Problem = number.Problem
 
@@ -26,4 +25,5 @@ pub type Ties = policy.Ties
 
 pub type Style = style.Style
 pub type Notation = style.Notation
+pub type Exponent = style.Exponent
 pub type Symbols = style.Symbols

@@ -2,12 +2,18 @@
 
 import ./figures { Figures }
 import ./rounded { Rounded }
-import ./style { Style }
+import ./style { Style, Symbols }
 
-// Returns the value and its uncertainty, such as "9.813 ± 0.030".
-pub fn quantity(rounded: Rounded, style: Style) -> Text {
-  figures = Figures(rounded, 0, style.notation)
-  value(figures) + margin(figures, style)
+const superscript_digits = ['⁰', '¹', '²', '³', '⁴', '⁵', '⁶', '⁷', '⁸', '⁹']
+
+// Returns the whole measurement, such as "(9.813 ± 0.030) × 10³".
+pub fn quantity(rounded: Rounded, exponent: Int, style: Style) -> Text {
+  figures = Figures(rounded, exponent, style.notation)
+  numbers = value(figures) + margin(figures, style)
+  if exponent == 0 { return numbers }
+
+  suffix = times_power(exponent, style.symbols)
+  if style.notation is :plus_minus { "({numbers}){suffix}" } else { numbers + suffix }
 }
 
 fn value(figures: Figures) -> Text {
@@ -21,4 +27,20 @@ fn margin(figures: Figures, style: Style) -> Text {
     (:parenthesized, :symmetric(both)) => "({both})"
     (:parenthesized, :lopsided(plus, minus)) => "(+{plus}/-{minus})"
   }
+}
+
+fn times_power(exponent: Int, symbols: Symbols) -> Text {
+  match symbols {
+    :unicode => " × 10{superscript(exponent)}"
+    :ascii => "e{exponent}"
+  }
+}
+
+fn superscript(n: Int) -> Text {
+  var text = ""
+  for c in "{n}".bytes {
+    text.push_char(if c.to_digit(10) is some(digit) { superscript_digits[digit] } else { '⁻' })
+  }
+
+  text
 }

@@ -55,3 +55,16 @@ test "a float is rounded by its decimal digits" {
   rounded = Measurement.of_floats(2.675, 0.03).round(Policy { digits: :significant(1) })
   expect "{rounded}" == "2.68 ± 0.03"
 }
+
+test "an exponent applies to the value and its uncertainty" {
+  expect written("6.67430e-11", "1.5e-15") == "(6.67430 ± 0.00015) × 10⁻¹¹"
+  expect written("6.67430e-11", "1.5e-15", parenthesized) == "6.67430(15) × 10⁻¹¹"
+  expect lopsided("-3.1e34", "2e33", "1e33") == "(-3.10 +0.20/-0.10) × 10³⁴"
+  expect superscript(-1234567890) == "⁻¹²³⁴⁵⁶⁷⁸⁹⁰"
+}
+
+test "ASCII has its exponent after an e" {
+  ascii = Style { symbols: :ascii }
+  expect written("6.67430e-11", "1.5e-15", ascii) == "(6.67430 +/- 0.00015)e-11"
+  expect written("12345", "678", Style { ..ascii, notation: :parenthesized }) == "1.235(68)e4"
+}
