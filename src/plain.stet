@@ -2,18 +2,19 @@
 
 import ./figures { Figures }
 import ./rounded { Rounded }
+import ./scale { Scale }
 import ./style { Style, Symbols }
 
 const superscript_digits = ['⁰', '¹', '²', '³', '⁴', '⁵', '⁶', '⁷', '⁸', '⁹']
 
-// Returns the whole measurement, such as "(9.813 ± 0.030) × 10³".
-pub fn quantity(rounded: Rounded, exponent: Int, style: Style) -> Text {
-  figures = Figures(rounded, exponent, style.notation)
-  numbers = value(figures) + margin(figures, style)
-  if exponent == 0 { return numbers }
-
-  suffix = times_power(exponent, style.symbols)
-  if style.notation is :plus_minus { "({numbers}){suffix}" } else { numbers + suffix }
+// Returns the whole measurement, such as "(9.813 ± 0.030) × 10³ m".
+pub fn quantity(rounded: Rounded, scale: Scale, style: Style) -> Text {
+  figures = Figures(rounded, scale.exponent, style.notation)
+  var text = value(figures) + margin(figures, style)
+  if style.notation.needs_grouping() and not scale.is_blank() { text = "({text})" }
+  if scale.written_exponent != 0 { text += times_power(scale.written_exponent, style.symbols) }
+  if not scale.unit.is_empty() { text += " {scale.unit}" }
+  text
 }
 
 fn value(figures: Figures) -> Text {

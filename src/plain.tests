@@ -68,3 +68,10 @@ test "ASCII has its exponent after an e" {
   expect written("6.67430e-11", "1.5e-15", ascii) == "(6.67430 +/- 0.00015)e-11"
   expect written("12345", "678", Style { ..ascii, notation: :parenthesized }) == "1.235(68)e4"
 }
+
+test "a unit applies to the value and its uncertainty" {
+  meters = Style { unit: "m" }
+  expect written("1.234", "0.056", meters) == "(1.234 ± 0.056) m"
+  expect written("1.234", "0.056", Style { ..meters, notation: :parenthesized }) == "1.234(56) m"
+  expect written("12345", "678", meters) == "(1.235 ± 0.068) × 10⁴ m"
+}

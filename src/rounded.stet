@@ -6,7 +6,7 @@ import ./measurement { Measurement }
 import ./number { Place }
 import ./plain
 import ./policy { Policy }
-import ./scale
+import ./scale { Scale }
 import ./style { Style }
 
 // The value and both sides of its uncertainty are whole counts of the one `place`, so they can't
@@ -26,7 +26,7 @@ pub Rounded is Shown {
 
 // Writes the measurement as plain text, such as "9.813 ± 0.030".
 pub fn Rounded.to_text(self, style: Style = Style {}) -> Text {
-  plain.quantity(self, scale.exponent_for(self, style.exponent), style)
+  plain.quantity(self, Scale(self, style), style)
 }
 
 // Each count is rounded from the caller's own number, since rounding in stages can be off by one.

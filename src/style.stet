@@ -8,9 +8,10 @@ pub type Notation = plus_minus | parenthesized
 // - `automatic`: none, unless the number is below 0.0001 or would need padding. Then `scientific`.
 // - `scientific`: the one that leaves a single digit before the point.
 // - `engineering`: a multiple of three.
+// - `prefix`: the same, written as a metric prefix if there is one and the unit can take it.
 // - `fixed(n)`: 10^n, so `fixed(0)` never has an exponent. Only this choice pads with zeros that
 //   aren't significant, as in 12350 ± 680.
-pub type Exponent = automatic | scientific | engineering | fixed(i32)
+pub type Exponent = automatic | scientific | engineering | prefix | fixed(i32)
 
 // The characters that plain text may use.
 pub table Symbols | plus_minus: Str {
@@ -21,5 +22,10 @@ pub table Symbols | plus_minus: Str {
 pub data Style {
   notation: Notation = :plus_minus,
   exponent: Exponent = :automatic,
+  unit: Text = "",
   symbols: Symbols = :unicode,
 }
+
+// Whether the figures go in parentheses when an exponent or a unit follows, so that it plainly
+// applies to both numbers.
+internal fn Notation.needs_grouping(self) -> Bool { self is :plus_minus }
