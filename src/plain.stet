@@ -11,9 +11,9 @@ const superscript_digits = ['⁰', '¹', '²', '³', '⁴', '⁵', '⁶', '⁷',
 pub fn quantity(rounded: Rounded, scale: Scale, style: Style) -> Text {
   figures = Figures(rounded, scale.exponent, style.notation)
   var text = value(figures) + margin(figures, style)
-  if style.notation.needs_grouping() and not scale.is_blank() { text = "({text})" }
-  if scale.written_exponent != 0 { text += times_power(scale.written_exponent, style.symbols) }
-  if not scale.unit.is_empty() { text += " {scale.unit}" }
+  if scale.needs_grouping(style.notation) { text = "({text})" }
+  if scale.has_power() { text += times_power(scale.exponent, style.symbols) }
+  if scale.has_unit() { text += " {unit(scale, style.symbols)}" }
   text
 }
 
@@ -34,6 +34,14 @@ fn times_power(exponent: Int, symbols: Symbols) -> Text {
   match symbols {
     :unicode => " × 10{superscript(exponent)}"
     :ascii => "e{exponent}"
+  }
+}
+
+fn unit(scale: Scale, symbols: Symbols) -> Text {
+  if scale.prefix == "µ" and symbols is :ascii {
+    "u{scale.unit}"
+  } else {
+    scale.prefix + scale.unit
   }
 }
 

@@ -1,12 +1,8 @@
 // Metric prefixes, and the units that can take one.
 
-import ./style { Symbols }
-
-// Returns `unit` with the prefix for 10^`exponent`, or none if there's no safe way to write that.
-pub fn attach(exponent: Int, unit: Str, symbols: Symbols) -> Text? {
-  if not takes_prefix(unit) { return none }
-  prefix = try symbol(exponent)
-  if prefix == "µ" and symbols is :ascii { "u{unit}" } else { "{prefix}{unit}" }
+// Returns the prefix for 10^`exponent`, or none if there isn't one or `unit` can't take it.
+pub fn for_unit(exponent: Int, unit: Str) -> Str? {
+  if takes_prefix(unit) { symbol(exponent) } else { none }
 }
 
 table symbol(exponent: Int) -> Str? {

@@ -1,5 +1,5 @@
 import ./measurement { Measurement }
-import ./style { Style }
+import ./style { Style, Symbols }
 
 fn written(value: Str, uncertainty: Str, unit: Str, symbols: Symbols = :unicode) -> Text {
   Measurement.parse(value, uncertainty).round().to_text(Style { exponent: :prefix, unit, symbols })

@@ -1,7 +1,9 @@
 // A measurement that has been rounded to the digits that it supports.
 
 import big
+import markup
 import ./exact
+import ./html
 import ./measurement { Measurement }
 import ./number { Place }
 import ./plain
@@ -27,6 +29,11 @@ pub Rounded is Shown {
 // Writes the measurement as plain text, such as "9.813 ± 0.030".
 pub fn Rounded.to_text(self, style: Style = Style {}) -> Text {
   plain.quantity(self, Scale(self, style), style)
+}
+
+// Writes the measurement as HTML, with the unit escaped.
+pub fn Rounded.to_html(self, style: Style = Style {}) -> Html {
+  html.quantity(self, Scale(self, style), style.notation)
 }
 
 // Each count is rounded from the caller's own number, since rounding in stages can be off by one.

@@ -3,11 +3,10 @@
 import ./number { Place }
 import ./prefix
 import ./rounded { Rounded }
-import ./style { Exponent, Style }
+import ./style { Exponent, Notation, Style }
 
-// The figures count in units of 10^`exponent`. If `unit` has gained a prefix that says so, then
-// `written_exponent` is 0, and otherwise the two are the same.
-pub data Scale { exponent: Int, written_exponent: Int, unit: Text }
+// The figures count in 10^`exponent` of `unit`. If there's a `prefix`, it stands for that power.
+pub data Scale { exponent: Int, prefix: Text, unit: Text }
 
 // The decimal places that some figures cover: where the largest begins, and where the least precise
 // ends.
@@ -18,16 +17,20 @@ const lowest_plain_place = -4
 
 pub fn Scale.new(rounded: Rounded, style: Style) -> Scale {
   exponent = exponent_of(extent_of(rounded) else Extent { leading: 0, last: 0 }, style.exponent)
-  if style.exponent is :prefix
-      and prefix.attach(exponent, style.unit, style.symbols) is some(unit) {
-    return Scale { exponent, written_exponent: 0, unit }
-  }
-
-  Scale { exponent, written_exponent: exponent, unit: style.unit }
+  symbol = if style.exponent is :prefix { prefix.for_unit(exponent, style.unit) } else { none }
+  Scale { exponent, prefix: symbol else "", unit: style.unit }
 }
 
-// Whether nothing has to follow the figures.
-pub fn Scale.is_blank(self) -> Bool { @written_exponent == 0 and @unit.is_empty() }
+// Whether a power of ten has to be written out.
+pub fn Scale.has_power(self) -> Bool { @exponent != 0 and @prefix.is_empty() }
+
+// Whether there's a unit or a prefix to write.
+pub fn Scale.has_unit(self) -> Bool { not (@prefix.is_empty() and @unit.is_empty()) }
+
+// Whether the figures go in parentheses, so that what follows plainly applies to both numbers.
+pub fn Scale.needs_grouping(self, notation: Notation) -> Bool {
+  notation is :plus_minus and (@has_power() or @has_unit())
+}
 
 // Returns none for an exact zero, which has no size to go by. It goes by the rounded numbers, since
 // 999.96 may have become 1000.0.

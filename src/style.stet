@@ -25,7 +25,3 @@ pub data Style {
   unit: Text = "",
   symbols: Symbols = :unicode,
 }
-
-// Whether the figures go in parentheses when an exponent or a unit follows, so that it plainly
-// applies to both numbers.
-internal fn Notation.needs_grouping(self) -> Bool { self is :plus_minus }

@@ -1,0 +1,31 @@
+// Writes measurements as HTML. The spaces are no-break ones, so that a line can't end between a
+// value and its uncertainty or unit.
+
+import markup
+import ./figures { Figures }
+import ./rounded { Rounded }
+import ./scale { Scale }
+import ./style { Notation }
+
+// Returns the whole measurement, with its exponent and unit.
+pub fn quantity(rounded: Rounded, scale: Scale, notation: Notation) -> Html {
+  var html = numbers(Figures(rounded, scale.exponent, notation), notation)
+  if scale.needs_grouping(notation) { html = "({html})" }
+  if scale.has_power() { html = "{html}&nbsp;×&nbsp;{power(scale.exponent)}" }
+  if scale.has_unit() { html = "{html}&nbsp;{scale.prefix}{scale.unit}" }
+  html
+}
+
+fn numbers(figures: Figures, notation: Notation) -> Html {
+  value = if figures.is_negative { "−{figures.value}" } else { figures.value }
+  match (notation, figures.margin) {
+    (:plus_minus, :symmetric(both)) => "{value}&nbsp;±&nbsp;{both}"
+    (:plus_minus, :lopsided(plus, minus)) => "{value}<sup>+{plus}</sup><sub>−{minus}</sub>"
+    (:parenthesized, :symmetric(both)) => "{value}({both})"
+    (:parenthesized, :lopsided(plus, minus)) => "{value}(<sup>+{plus}</sup><sub>−{minus}</sub>)"
+  }
+}
+
+fn power(exponent: Int) -> Html {
+  if exponent < 0 { "10<sup>−{-exponent}</sup>" } else { "10<sup>{exponent}</sup>" }
+}
