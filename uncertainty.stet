@@ -2,6 +2,7 @@
 
 pub module
 
+import ./src/column
 import ./src/measurement
 import ./src/number
 import ./src/policy
@@ -17,6 +18,7 @@ pub type Problem = number.Problem
 
 pub type Measurement = measurement.Measurement
 pub type Rounded = rounded.Rounded
+pub type Column = column.Column
 
 pub type Policy = policy.Policy
 pub type Digits = policy.Digits

@@ -1,4 +1,4 @@
-// Chooses the power of ten that's factored out of a measurement.
+// Chooses the power of ten that's factored out of a measurement, or out of a column of them.
 
 import ./number { Place }
 import ./prefix
@@ -16,7 +16,21 @@ data Extent { leading: Int, last: Place } where last <= leading <= 1 << 59
 const lowest_plain_place = -4
 
 pub fn Scale.new(rounded: Rounded, style: Style) -> Scale {
-  exponent = exponent_of(extent_of(rounded) else Extent { leading: 0, last: 0 }, style.exponent)
+  Scale.for_extent(extent_of(rounded), style)
+}
+
+pub fn Scale.shared_by(rows: [Rounded], style: Style) -> Scale {
+  var shared: Extent? = none
+  for row in rows {
+    extent = extent_of(row) else continue
+    shared = if shared is some(so_far) { so_far.joined(extent) } else { extent }
+  }
+
+  Scale.for_extent(shared, style)
+}
+
+fn Scale.for_extent(extent: Extent?, style: Style) -> Scale {
+  exponent = exponent_of(extent else Extent { leading: 0, last: 0 }, style.exponent)
   symbol = if style.exponent is :prefix { prefix.for_unit(exponent, style.unit) } else { none }
   Scale { exponent, prefix: symbol else "", unit: style.unit }
 }
@@ -42,6 +56,10 @@ fn extent_of(rounded: Rounded) -> Extent? {
   )
 
   Extent { leading: rounded.place + longest - 1, last: rounded.place }
+}
+
+fn Extent.joined(self, other: Extent) -> Extent {
+  Extent { leading: max(@leading, other.leading), last: max(@last, other.last) }
 }
 
 fn exponent_of(extent: Extent, choice: Exponent) -> Int {

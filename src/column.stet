@@ -1,0 +1,34 @@
+// A set of measurements that share one exponent or prefix.
+
+import markup
+import ./html
+import ./measurement { Measurement }
+import ./plain
+import ./policy { Policy }
+import ./rounded { Rounded }
+import ./scale { Scale }
+import ./style { Style }
+
+// Each row is rounded by itself, so it keeps its own precision. Only the scale is shared.
+pub type Column { pub readonly rows: List<Rounded>, style: Style, scale: Scale }
+
+// Rounds each measurement, and chooses one exponent for them all, which suits the largest.
+pub fn Column.new(
+  measurements: [Measurement],
+  policy: Policy = Policy {},
+  style: Style = Style {},
+) -> Column {
+  rows = measurements.map(measurement => measurement.round(policy))
+  Column { scale: Scale.shared_by(rows, style), rows, style }
+}
+
+// Returns the power of ten that's factored out of every row, whether or not a prefix stands for it.
+pub fn Column.exponent(self) -> Int { @scale.exponent }
+
+// Returns each row in full, with the shared exponent and unit, such as "(4.70 ± 0.12) kΩ".
+pub fn Column.texts(self) -> List<Text> { @rows.map(row => plain.quantity(row, @scale, @style)) }
+
+// The same as `texts`, in HTML.
+pub fn Column.htmls(self) -> List<Html> {
+  @rows.map(row => html.quantity(row, @scale, @style.notation))
+}
