@@ -1,6 +1,7 @@
 // A set of measurements that share one exponent or prefix.
 
 import markup
+import ./figures { Figures }
 import ./html
 import ./measurement { Measurement }
 import ./plain
@@ -31,4 +32,24 @@ pub fn Column.texts(self) -> List<Text> { @rows.map(row => plain.quantity(row, @
 // The same as `texts`, in HTML.
 pub fn Column.htmls(self) -> List<Html> {
   @rows.map(row => html.quantity(row, @scale, @style.notation))
+}
+
+// Returns what the cells count in, such as "10⁻⁵ m" or "kΩ", for the top of a table's column. It's
+// empty if there's no exponent or unit.
+pub fn Column.text_heading(self) -> Text { plain.heading(@scale, @style.symbols) }
+
+// The same as `text_heading`, in HTML.
+pub fn Column.html_heading(self) -> Html { html.heading(@scale) }
+
+// Returns each row without its exponent and unit, to go under the heading. The cells are padded to
+// one width, with their values' decimal points in line.
+pub fn Column.text_cells(self) -> List<Text> { plain.aligned(@figures(), @style) }
+
+// The same as `text_cells`, in HTML and with no padding.
+pub fn Column.html_cells(self) -> List<Html> {
+  @figures().map(figures => html.numbers(figures, @style.notation))
+}
+
+fn Column.figures(self) -> List<Figures> {
+  @rows.map(row => Figures(row, @scale.exponent, @style.notation))
 }

@@ -29,5 +29,38 @@ test "an exact zero has no say in the exponent" {
 
 test "a column may be empty" {
   expect column_of([]).exponent() == 0 and column_of([]).texts().is_empty()
+  expect column_of([]).text_cells().is_empty()
   expect column_of([], Style { exponent: :fixed(6) }).exponent() == 6
+}
+
+test "cells line up at the point and at the ±" {
+  column = column_of([("-12.345", "0.11"), ("0.321", "0.004"), ("80", "25")])
+  expect column.text_cells() == ["-12.35   ± 0.11  ", "  0.3210 ± 0.0040", " 80      ± 25    "]
+}
+
+test "parentheses stay next to their digits" {
+  rows = [("-12.345", "0.11"), ("0.321", "0.004"), ("80", "25")]
+  column = column_of(rows, Style { notation: :parenthesized })
+  expect column.text_cells() == ["-12.35(11)  ", "  0.3210(40)", " 80(25)     "]
+}
+
+test "the heading has what the cells leave out" {
+  column = column_of([("3.21e-7", "4e-9"), ("-1.2345e-5", "1.1e-7")], Style { unit: "m" })
+  expect column.text_heading() == "10⁻⁵ m"
+  expect column.text_cells() == [" 0.03210 ± 0.00040", "-1.235   ± 0.011  "]
+  expect column.html_heading().text() == "10<sup>−5</sup>&nbsp;m"
+  expect column.html_cells()[1].text() == "−1.235&nbsp;±&nbsp;0.011"
+}
+
+test "a heading may be a power, a unit, both or neither" {
+  (style, text, markup) = each(
+    (Style { exponent: :fixed(0) }, "", ""),
+    (Style {}, "10⁻⁶", "10<sup>−6</sup>"),
+    (Style { exponent: :prefix, unit: "F" }, "µF", "µF"),
+    (Style { exponent: :fixed(0), unit: "<F>" }, "<F>", "&lt;F&gt;"),
+    (Style { unit: "F", symbols: :ascii }, "1e-6 F", "10<sup>−6</sup>&nbsp;F"),
+  )
+
+  column = column_of([("4.7e-6", "2e-7")], style)
+  expect column.text_heading() == text and column.html_heading().text() == markup
 }

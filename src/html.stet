@@ -16,7 +16,15 @@ pub fn quantity(rounded: Rounded, scale: Scale, notation: Notation) -> Html {
   html
 }
 
-fn numbers(figures: Figures, notation: Notation) -> Html {
+// Returns the exponent and the unit by themselves.
+pub fn heading(scale: Scale) -> Html {
+  unit: Html = "{scale.prefix}{scale.unit}"
+  if not scale.has_power() { return unit }
+  if scale.has_unit() { "{power(scale.exponent)}&nbsp;{unit}" } else { power(scale.exponent) }
+}
+
+// Returns the value and its uncertainty by themselves.
+pub fn numbers(figures: Figures, notation: Notation) -> Html {
   value = if figures.is_negative { "−{figures.value}" } else { figures.value }
   match (notation, figures.margin) {
     (:plus_minus, :symmetric(both)) => "{value}&nbsp;±&nbsp;{both}"

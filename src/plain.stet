@@ -17,6 +17,38 @@ pub fn quantity(rounded: Rounded, scale: Scale, style: Style) -> Text {
   text
 }
 
+// Returns the exponent and the unit by themselves, such as "10³ m".
+pub fn heading(scale: Scale, symbols: Symbols) -> Text {
+  if not scale.has_power() { return unit(scale, symbols) }
+  power = match symbols {
+    :unicode => "10{superscript(scale.exponent)}"
+    :ascii => "1e{scale.exponent}"
+  }
+
+  if scale.has_unit() { "{power} {unit(scale, symbols)}" } else { power }
+}
+
+// Returns each value and its uncertainty, padded to one width, with the decimal points in line.
+pub fn aligned(rows: [Figures], style: Style) -> List<Text> {
+  bare = rows.map(value)
+  whole_width = widest(bare, whole_size)
+  values = bare.map(text => " ".repeat(whole_width - whole_size(text)) + text)
+
+  // A ± lines up too, but parentheses have to touch the digits that they count.
+  value_width = if style.notation is :plus_minus { widest(values, Str.char_count) } else { 0 }
+  cells = List.filled_by(rows.size, i => values[i].pad_end(value_width) + margin(rows[i], style))
+  cell_width = widest(cells, Str.char_count)
+  cells.map(cell => cell.pad_end(cell_width))
+}
+
+fn whole_size(number: Str) -> Int { number.find_or_end('.') }
+
+fn widest(texts: [Text], width: fn(Str) -> Int) -> Int {
+  var most = 0
+  for text in texts { most = max(most, width(text)) }
+  most
+}
+
 fn value(figures: Figures) -> Text {
   if figures.is_negative { "-{figures.value}" } else { figures.value }
 }
