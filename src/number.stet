@@ -59,8 +59,8 @@ pub fn Number.parse(text: Str, max_digits: MaxDigits = default_max_digits) -> Nu
 
 // Returns the decimal that a float prints as, so 0.1 is exactly one tenth.
 pub fn Number.of_float(float: F64) -> Number fails Problem {
-  (coefficient, exponent) = float.decimal_digits() else fail :not_finite
-  Number(coefficient, i32(exponent))
+  if not float.is_finite() { fail :not_finite }
+  Number.parse("{float}")
 }
 
 // Returns the place of the number's first digit, which is -2 for 0.035.

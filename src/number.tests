@@ -34,8 +34,16 @@ test "any coefficient and exponent read back" (coefficient: Int, exponent: i8) {
 
 test "a float is the decimal that it prints as" {
   expect Number.of_float(2.675) == Number(2675, -3)
+  expect Number.of_float(1000.0) == Number(1000)
+  expect Number.of_float(F64.max_value()) == Number(17976931348623157, 292)
   expect Number.of_float(-5e-324) == Number(-5, -324)
   expect Number.of_float(each(F64.infinity(), -F64.infinity(), 0.0 / 0.0)) fails :not_finite
+}
+
+test "any finite float reads back" (float: F64) {
+  if not float.is_finite() { return }
+  number = Number.of_float(float)
+  expect "{number.coefficient}e{number.exponent}".to_float() == float
 }
 
 test "a number is counted in units of any place" {
