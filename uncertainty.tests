@@ -1,0 +1,22 @@
+test "the longest numbers that are read by default are written in full" {
+  nines = "9".repeat(5000)
+  widest = Measurement.parse_lopsided(nines, nines, "1e-5000").round()
+  zeros = "0".repeat(5000)
+  expect widest.to_text() == "{nines}.{zeros}0 +{nines}.{zeros}0/-0.{zeros[1..]}10"
+
+  vaguest = Measurement.parse("1e-5000", nines).round()
+  expect vaguest.to_text() == "(0.0 ± 1.0) × 10⁵⁰⁰⁰"
+}
+
+test "the largest and smallest exponents work" {
+  largest = Measurement(Number(12345, 0x7fff_ffff), Number(996, 0x7fff_ffff)).round()
+  expect largest.to_text(Style { symbols: :ascii }) == "(1.23 +/- 0.10)e2147483651"
+
+  smallest = Measurement(Number(12345, -0x8000_0000), Number(1, -0x8000_0000)).round()
+  expect smallest.to_text(Style { symbols: :ascii }) == "(1.23450 +/- 0.00010)e-2147483644"
+}
+
+test "the most digits that a policy can ask for" {
+  rounded = Measurement.parse("1", "0.5").round(Policy { digits: :significant(255) })
+  expect rounded.to_text() == "1.{"0".repeat(255)} ± 0.5{"0".repeat(254)}"
+}
