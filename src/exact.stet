@@ -1,5 +1,5 @@
-// What rounding means, for the other modules' claims, and the facts that their proofs need.
-// None of this runs.
+// What rounding and printed digits mean, for the other modules' claims, and the facts that their
+// proofs need. None of this runs.
 
 import big { is_rounded_quotient, power }
 import ./number { Number }
@@ -35,6 +35,18 @@ pub spec fn digit_count(n: Int) -> Int {
 // The place of a number's `nth` significant digit, where the first is 1.
 pub spec fn place_of(number: Number, nth: Int) -> Int {
   number.exponent + digit_count(number.coefficient.magnitude.value()) - nth
+}
+
+// Whether a reader would take `text` for `count` units of `place`. It has a digit for each place
+// down to that one, and a point only if that's below the ones.
+pub spec fn spells(text: [u8], count: Int, place: Int) -> Bool {
+  if place >= 0 { return is_whole_number(text, count * power(10, place)) }
+  point = text.size + place - 1
+  point >= 1 and text[point] == '.' and is_whole_number(text[..point] + text[point + 1..], count)
+}
+
+pub spec fn is_whole_number(text: [u8], n: Int) -> Bool {
+  text.size > 0 and (every c in text { '0' <= c <= '9' }) and value_of_digits(text, 10) == n
 }
 
 proof fn decimal_has_its_digits(n: Int) {
@@ -131,4 +143,24 @@ proof fn larger_quotient_rounds_higher(a: Int, b: Int, c: Int, d: Int, mode: Rou
     prove high * d <= high * b
     prove high * b + b <= low * b
   }
+}
+
+pub proof fn leading_zeros_add_nothing(zeros: [u8], digits: [u8]) {
+  require every c in zeros { c == '0' }
+  decreases zeros.size + digits.size
+  claim value_of_digits(zeros + digits, 10) == value_of_digits(digits, 10)
+
+  if digits.size > 0 {
+    leading_zeros_add_nothing(zeros, digits[..digits.size - 1])
+  } else if zeros.size > 0 {
+    leading_zeros_add_nothing(zeros[..zeros.size - 1], digits)
+  }
+}
+
+pub proof fn trailing_zeros_multiply(digits: [u8], zeros: [u8]) {
+  require every c in zeros { c == '0' }
+  decreases zeros.size
+  claim value_of_digits(digits + zeros, 10) == value_of_digits(digits, 10) * power(10, zeros.size)
+
+  if zeros.size > 0 { trailing_zeros_multiply(digits, zeros[..zeros.size - 1]) }
 }

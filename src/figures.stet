@@ -2,6 +2,8 @@
 // from these.
 
 import big
+import ./exact
+import ./number { Power }
 import ./rounded { Rounded }
 import ./style { Notation }
 
@@ -11,7 +13,22 @@ pub type Margin = symmetric(Text) | lopsided(Text, Text)
 pub data Figures { is_negative: Bool, value: Text, margin: Margin }
 
 // Returns the figures that go in front of × 10^`exponent`.
-pub fn Figures.new(rounded: Rounded, exponent: Int, notation: Notation) -> Figures {
+pub fn Figures.new(rounded: Rounded, exponent: Power, notation: Notation) -> Figures {
+  spec shown_place = rounded.place - exponent
+  claim result.is_negative == (rounded.value.value() < 0)
+  claim exact.spells(result.value, rounded.value.value().abs(), shown_place)
+
+  // The uncertainty ends where the value does.
+  claim {
+    side_place = if notation is :parenthesized and shown_place < 0 { 0 } else { shown_place }
+    match result.margin {
+      :symmetric(both) => exact.spells(both, rounded.plus.value().abs(), side_place)
+        and exact.spells(both, rounded.minus.value().abs(), side_place)
+      :lopsided(plus, minus) => exact.spells(plus, rounded.plus.value().abs(), side_place)
+        and exact.spells(minus, rounded.minus.value().abs(), side_place)
+    }
+  }
+
   place = rounded.place - exponent
 
   // In parentheses the uncertainty has no point. It still gets any zeros that pad the value, so
@@ -32,12 +49,29 @@ pub fn Figures.new(rounded: Rounded, exponent: Int, notation: Notation) -> Figur
 
 // Writes `count` units of `place`, so 120 is "0.120" at place -3 and "12000" at place 2.
 fn digits(count: big.Nat, place: Int) -> Text {
+  proved require place > -(1 << 61)
+  claim exact.spells(result, count.value(), place)
+
+  if place >= 0 and count.is_zero() { return "0" }
+  bare = count.decimal()
+  proof decimal_back(count.value())
   if place >= 0 {
-    return if count.is_zero() { "0" } else { count.decimal() + "0".repeat(place) }
+    padding = zeros(place)
+    proof exact.trailing_zeros_multiply(bare, padding)
+    return bare + padding
   }
 
-  bare = count.decimal()
-  var text = "0".repeat(1 - place - bare.size) + bare
-  text.insert(text.size + place, ".")
+  padding = zeros(1 - place - bare.size)
+  proof exact.leading_zeros_add_nothing(padding, bare)
+  padded = padding + bare
+  point = padded.size + place
+  text = "{padded[..point]}.{padded[point..]}"
+  prove text.bytes[..point] + text.bytes[point + 1..] == padded.bytes
   text
+}
+
+fn zeros(count: Int) -> Text {
+  claim result.size == max(count, 0) and every c in result.bytes { c == '0' }
+
+  "".pad_start(count, '0')
 }

@@ -3,6 +3,7 @@
 
 import markup
 import ./figures { Figures }
+import ./number { Power }
 import ./rounded { Rounded }
 import ./scale { Scale }
 import ./style { Notation }
@@ -34,6 +35,6 @@ pub fn numbers(figures: Figures, notation: Notation) -> Html {
   }
 }
 
-fn power(exponent: Int) -> Html {
+fn power(exponent: Power) -> Html {
   if exponent < 0 { "10<sup>−{-exponent}</sup>" } else { "10<sup>{exponent}</sup>" }
 }

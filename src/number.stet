@@ -32,6 +32,10 @@ pub const default_max_digits: MaxDigits = 5_000
 // The range has room for any i32 exponent, moved by any number of digits that fits in memory.
 pub type Place = Int where -(1 << 58) <= it <= 1 << 58
 
+// The exponent of a power of ten that's factored out of a number. Its range has room for
+// the first digit of anything that ends at a Place.
+pub type Power = Int where -(1 << 60) <= it <= 1 << 60
+
 // The number `coefficient` × 10^`exponent`. It keeps its trailing zeros, so 1.50 isn't `==` 1.5.
 pub data Number { coefficient: big.Integer, exponent: i32 }
 

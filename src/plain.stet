@@ -41,10 +41,10 @@ pub fn aligned(rows: [Figures], style: Style) -> List<Text> {
   cells.map(cell => cell.pad_end(cell_width))
 }
 
-fn whole_size(number: Str) -> Int { number.find_or_end('.') }
+fn whole_size(number: Str) -> Size { number.find_or_end('.') }
 
-fn widest(texts: [Text], width: fn(Str) -> Int) -> Int {
-  var most = 0
+fn widest(texts: [Text], width: fn(Str) -> Size) -> Size {
+  var most: Size = 0
   for text in texts { most = max(most, width(text)) }
   most
 }

@@ -1,12 +1,12 @@
 // Chooses the power of ten that's factored out of a measurement, or out of a column of them.
 
-import ./number { Place }
+import ./number { Place, Power }
 import ./prefix
 import ./rounded { Rounded }
 import ./style { Exponent, Notation, Style }
 
 // The figures count in 10^`exponent` of `unit`. If there's a `prefix`, it stands for that power.
-pub data Scale { exponent: Int, prefix: Text, unit: Text }
+pub data Scale { exponent: Power, prefix: Text, unit: Text }
 
 // The decimal places that some figures cover: where the largest begins, and where the least precise
 // ends.
@@ -62,7 +62,7 @@ fn Extent.joined(self, other: Extent) -> Extent {
   Extent { leading: max(@leading, other.leading), last: max(@last, other.last) }
 }
 
-fn exponent_of(extent: Extent, choice: Exponent) -> Int {
+fn exponent_of(extent: Extent, choice: Exponent) -> Power {
   match choice {
     :automatic => if extent.last <= 0 and extent.leading >= lowest_plain_place {
       0
