@@ -19,6 +19,12 @@ pub fn Column.new(
   policy: Policy = Policy {},
   style: Style = Style {},
 ) -> Column {
+  claim result.rows.size == measurements.size
+  claim every at, row in result.rows { row == measurements[at].round(policy) }
+  claim scale.obeys(result.exponent(), style.exponent)
+  claim style.exponent is :fixed(_)
+    or every row in result.rows { scale.needs_no_padding(row, result.exponent()) }
+
   rows = measurements.map(measurement => measurement.round(policy))
   Column { scale: Scale.shared_by(rows, style), rows, style }
 }

@@ -16,12 +16,22 @@ data Extent { leading: Int, last: Place } where last <= leading <= 1 << 59
 const lowest_plain_place = -4
 
 pub fn Scale.new(rounded: Rounded, style: Style) -> Scale {
+  claim obeys(result.exponent, style.exponent)
+  claim style.exponent is :fixed(_) or needs_no_padding(rounded, result.exponent)
+
   Scale.for_extent(extent_of(rounded), style)
 }
 
 pub fn Scale.shared_by(rows: [Rounded], style: Style) -> Scale {
+  claim obeys(result.exponent, style.exponent)
+  claim style.exponent is :fixed(_) or every row in rows { needs_no_padding(row, result.exponent) }
+
   var shared: Extent? = none
-  for row in rows {
+  for at, row in rows {
+    invariant every done in rows[..at] {
+      is_exact_zero(done) or (shared is some(covered) and done.place <= covered.last)
+    }
+
     extent = extent_of(row) else continue
     shared = if shared is some(so_far) { so_far.joined(extent) } else { extent }
   }
@@ -74,4 +84,22 @@ fn exponent_of(extent: Extent, choice: Exponent) -> Power {
     :engineering | :prefix => 3 * max(extent.leading.floor_div(3), extent.last.ceil_div(3))
     :fixed(exponent) => exponent
   }
+}
+
+pub spec fn obeys(exponent: Int, choice: Exponent) -> Bool {
+  match choice {
+    :automatic | :scientific => true
+    :engineering | :prefix => exponent % 3 == 0
+    :fixed(wanted) => exponent == wanted
+  }
+}
+
+// With this exponent, the last significant digit is in the ones place or after the point. An exact
+// zero is never padded.
+pub spec fn needs_no_padding(rounded: Rounded, exponent: Int) -> Bool {
+  is_exact_zero(rounded) or rounded.place <= exponent
+}
+
+spec fn is_exact_zero(rounded: Rounded) -> Bool {
+  rounded.value.value() == 0 and rounded.plus.value() == 0 and rounded.minus.value() == 0
 }
