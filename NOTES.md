@@ -15,3 +15,16 @@ SPEC.md is a short brief. These are the places where it could be read another wa
 4. What's printed is my own number, rounded once, in decimal.
 5. An exponent or a prefix never changes the quantity, and one that's chosen for me never adds zeros that weren't measured.
 6. Every row of a column has the same exponent, and keeps its own precision.
+
+## Other rules
+- A value with no uncertainty keeps the digits that it was given with, as in `1.50 ± 0.00`.
+- A side that's zero is written as zero, as in `25.000 +0.021/-0.000`. Two sides that round alike are written once, with ±.
+- A value that rounds to zero has no minus sign.
+- A float counts as the decimal that it prints as, so 2.675 is a tie.
+- Whitespace around a number is ignored. A decimal comma or a thousands separator is refused.
+- In parentheses an uncertainty has no decimal point, so 12.3 ± 1.2 is `12.3(12)`.
+- An exponent goes by the largest of the rounded value and its uncertainties, and in a column by the largest row. An exact zero has no say.
+- An exponent of 0 isn't written.
+- With `:prefix` and no unit, the prefix stands alone, as in `(47.12 ± 0.12) k`.
+- Plain text uses the ASCII hyphen for minus. HTML uses U+2212, and no-break spaces.
+- With `:ascii`, micro is `u`. The unit is always written as it was given.

@@ -1,3 +1,73 @@
 # uncertainty
 
-A Stet package that writes measurements and their error margins to justified precision.
+A Stet package that writes measurements with only the digits that they support. It rounds the uncertainty first, ends the value at the same decimal place, and chooses an exponent or a metric prefix. The arithmetic is exact and decimal. It writes plain text or HTML, for one value or a column of them.
+
+## Getting started
+Add it to your program with `stet add DIR lab/uncertainty`, where DIR is this folder. It builds HTML, so put the line `  may use Html` below its entry in your package.stet.
+
+```stet
+import lab/uncertainty { Column, Measurement, Policy, Style }
+
+fn main() {
+  gravity = Measurement.parse("9.81264", "0.0296").round()
+  Console.print(gravity.to_text())  // 9.813 ± 0.030
+  Console.print(gravity.to_text(Style { notation: :parenthesized, unit: "m/s²" }))  // 9.813(30) m/s²
+
+  mass = Measurement.parse_lopsided("125.094e9", "0.42e9", "0.96e9").round(Policy { digits: :pdg })
+  style = Style { exponent: :prefix, unit: "eV" }
+  Console.print(mass.to_text(style))  // (125.1 +0.4/-1.0) GeV
+  Console.print(mass.to_html(style).text())  // (125.1<sup>+0.4</sup><sub>−1.0</sub>)&nbsp;GeV
+
+  lengths = [Measurement.of_floats(3.21e-7, 4e-9), Measurement.of_floats(1.2345e-5, 1.1e-7)]
+  column = Column(lengths, style: Style { exponent: :engineering, unit: "m" })
+  Console.print(column.text_heading())  // 10⁻⁶ m
+  for cell in column.text_cells() { Console.print(cell) }
+  //  0.3210 ± 0.0040
+  // 12.35   ± 0.11
+}
+```
+
+demo/main.stet is a longer example.
+
+## Calls
+| To | Call |
+|-|-|
+| Make a measurement | `Measurement.parse(value, uncertainty)`, `.parse_lopsided(value, plus, minus)` or `.of_floats(value, uncertainty)` |
+| Make one from any mix of numbers | `Measurement(value, uncertainty)` or `.lopsided(value, plus, minus)`, with `Number.parse("1.50")`, `Number.of_float(1.5)` or `Number(150, -2)` |
+| Round it, and write it | `.round(policy)`, and then `.to_text(style)` or `.to_html(style)` |
+| Share an exponent | `Column(measurements, policy, style)`, and then `.texts()` or `.htmls()` for each row in full |
+| Put that exponent in a table's heading | `.text_heading()` and `.text_cells()`, or `.html_heading()` and `.html_cells()` |
+
+Making a number or a measurement fails with a `Problem` for text that isn't a decimal number, a float that isn't finite, or a negative uncertainty. It also fails for text that would have more than 5,000 digits without its exponent, unless you pass a larger `max_digits` to `Number.parse`. Rounding and writing can't fail.
+
+## Options
+The first choice in each row is the default.
+
+| Policy | Choices |
+|-|-|
+| `digits` | `:significant(2)`, or any count from 1 to 255. `:pdg` is the Particle Data Group's rule, which keeps two digits up to 354, one from 355, and rounds 950 and above to 1000. |
+| `ties` | `:away_from_zero` or `:to_even` |
+| `rounds_uncertainty_up` | `false`, or `true` never to understate an uncertainty |
+
+| Style | Choices |
+|-|-|
+| `notation` | `:plus_minus` for `1.234 ± 0.056`, or `:parenthesized` for `1.234(56)` |
+| `exponent` | `:automatic`, `:scientific`, `:engineering`, `:prefix` or `:fixed(n)` |
+| `unit` | None, or any text |
+| `symbols` | `:unicode`, or `:ascii` for `(1.234 +/- 0.056)e-6`. HTML ignores it. |
+
+- `:automatic` uses an exponent only below 0.0001, or where a number would otherwise end in zeros that weren't measured. So 12345 ± 678 is `(1.235 ± 0.068) × 10⁴`. Use `:fixed(0)` if you'd rather have `12350 ± 680`.
+- `:prefix` falls back on an engineering exponent beyond quecto and quetta, and for a unit that a prefix could distort, such as `m²`, `kg` or `in`. src/prefix.stet lists the units that take one.
+- The smaller nonzero side of a lopsided uncertainty sets the decimal place.
+
+## What's proved, and what's tested
+These are proved for every input:
+- The rounded value and both sides of its uncertainty are your numbers, each rounded once, at the same decimal place.
+- An uncertainty that isn't zero never rounds to zero.
+- With `:significant(n)`, the uncertainty (or its smaller nonzero side) has exactly n digits, even after a carry.
+- The digits that are made for the value and its uncertainty spell those rounded numbers, and end at the same place, with their trailing zeros.
+- An exponent that's chosen for you never calls for zeros that weren't measured, in any row of a column. An engineering exponent is a multiple of three, and a fixed one is obeyed.
+
+The rest is only tested: reading text and floats, the thresholds of `:pdg`, which of the allowed exponents is chosen, prefixes and units, joining the digits with their signs, exponent and markup, and lining up cells. Besides examples, the tests read the finished text back and compare it with a separate, slow model.
+
+Three assumptions are checked at run time, and would panic: that a power of ten isn't zero, that digits which were just checked can be read, and that no number has 2^56 digits.
