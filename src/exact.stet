@@ -67,9 +67,6 @@ pub proof fn power_grows(low: Int, high: Int) {
 pub proof fn rounding_is_unique(quotient: Int, dividend: Int, divisor: Int, mode: Round) {
   require divisor > 0, is_rounded_quotient(quotient, dividend, divisor, mode)
   claim quotient == rounded_quotient(dividend, divisor, mode)
-
-  other = rounded_quotient(dividend, divisor, mode)
-  prove quotient - 1 <= other <= quotient + 1
 }
 
 // Rounding at a number's `count`th digit leaves that many digits, or else carries to exactly the
@@ -84,9 +81,7 @@ pub proof fn keeps_its_digits(number: Number, count: Int, mode: Round) {
   size = digit_count(number.coefficient.value())
   if size <= count {
     big.exponents_add(10, size - 1, count - size)
-    big.exponents_add(10, size, count - size)
   } else {
-    big.exponents_add(10, count - 1, size - count)
     big.exponents_add(10, count, size - count)
   }
 }
@@ -123,26 +118,6 @@ pub proof fn finer_place_counts_more(number: Number, fine: Int, coarse: Int, mod
 
   power_grows(number.exponent - coarse, number.exponent - fine)
   power_grows(fine - number.exponent, coarse - number.exponent)
-  larger_quotient_rounds_higher(
-    number.coefficient.value() * power(10, number.exponent - coarse),
-    power(10, coarse - number.exponent),
-    number.coefficient.value() * power(10, number.exponent - fine),
-    power(10, fine - number.exponent),
-    mode,
-  )
-}
-
-proof fn larger_quotient_rounds_higher(a: Int, b: Int, c: Int, d: Int, mode: Round) {
-  require 0 <= a <= c, 0 < d <= b
-  claim rounded_quotient(a, b, mode) <= rounded_quotient(c, d, mode)
-
-  low = rounded_quotient(a, b, mode)
-  high = rounded_quotient(c, d, mode)
-  prove high >= 0
-  if high < low {
-    prove high * d <= high * b
-    prove high * b + b <= low * b
-  }
 }
 
 pub proof fn leading_zeros_add_nothing(zeros: [u8], digits: [u8]) {

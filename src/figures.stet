@@ -54,7 +54,6 @@ fn digits(count: big.Nat, place: Int) -> Text {
 
   if place >= 0 and count.is_zero() { return "0" }
   bare = count.decimal()
-  proof decimal_back(count.value())
   if place >= 0 {
     padding = zeros(place)
     proof exact.trailing_zeros_multiply(bare, padding)
@@ -66,7 +65,6 @@ fn digits(count: big.Nat, place: Int) -> Text {
   padded = padding + bare
   point = padded.size + place
   text = "{padded[..point]}.{padded[point..]}"
-  prove text.bytes[..point] + text.bytes[point + 1..] == padded.bytes
   text
 }
 

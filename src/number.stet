@@ -85,6 +85,8 @@ internal fn Number.count_at(self, place: Place, mode: Round) -> big.Integer {
   if place <= @exponent { return @coefficient.mul(ten_to(@exponent - place)) }
   divisor = ten_to(place - @exponent)
   count = @coefficient.div_rounded(divisor, mode) else panic("a power of ten isn't 0")
+
+  // `big` claims that its quotient is rounded correctly, and only one number is.
   proof exact.rounding_is_unique(count.value(), @coefficient.value(), divisor.value(), mode)
   count
 }

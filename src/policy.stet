@@ -62,10 +62,7 @@ fn place_of_digit(uncertainty: Number, count: DigitCount, mode: Round) -> Place 
 // A carry leaves this place alone, since the rule wants 0.096 to become 0.10.
 fn pdg_place(uncertainty: Number) -> Place {
   proved require uncertainty.coefficient.value() > 0
-  claim every mode: Round { exact.units(uncertainty, result, mode) >= 1 } by {
-    exact.keeps_its_digits(uncertainty, 1, mode)
-    exact.keeps_its_digits(uncertainty, 2, mode)
-  }
+  claim every mode: Round { exact.units(uncertainty, result, mode) >= 1 }
 
   leading = uncertainty.leading_place()
   first_three = uncertainty.count_at(leading - 2, :down)
