@@ -68,6 +68,6 @@ These are proved for every input:
 - The digits that are made for the value and its uncertainty spell those rounded numbers, and end at the same place, with their trailing zeros.
 - An exponent that's chosen for you never calls for zeros that weren't measured, in any row of a column. An engineering exponent is a multiple of three, and a fixed one is obeyed.
 
-The rest is only tested: reading text and floats, the thresholds of `:pdg`, which of the allowed exponents is chosen, prefixes and units, joining the digits with their signs, exponent and markup, and lining up cells. Besides examples, the tests read the finished text back and compare it with a separate, slow model.
+The rest is only tested: reading text and floats, the thresholds of `:pdg`, which rounding mode each policy selects, which of the allowed exponents is chosen, prefixes and units, joining the digits with their signs, exponent and markup, and lining up cells. Besides examples, the tests read the finished text back and compare it with a separate, slow model.
 
 Three assumptions are checked at run time, and would panic: that a power of ten isn't zero, that digits which were just checked can be read, and that no number has 2^56 digits.

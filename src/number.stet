@@ -39,7 +39,8 @@ pub type Power = Int where -(1 << 60) <= it <= 1 << 60
 // The number `coefficient` × 10^`exponent`. It keeps its trailing zeros, so 1.50 isn't `==` 1.5.
 pub data Number { coefficient: big.Integer, exponent: i32 }
 
-// Returns `coefficient` × 10^`exponent`, so `Number(150, -2)` is 1.50.
+// Returns `coefficient` × 10^`exponent`, so `Number(150, -2)` is 1.50. The output grows with the
+// distance between a value's exponent and its uncertainty's, so read outside input with `parse`.
 pub fn Number.new(coefficient: Int, exponent: i32 = 0) -> Number {
   Number { coefficient: big.Integer.from_int(coefficient), exponent }
 }
