@@ -13,7 +13,14 @@ test "rows share a prefix" {
   column = column_of([("330", "3.3"), ("4700", "120")], Style { exponent: :prefix, unit: "Ω" })
   expect column.exponent() == 3
   expect column.texts() == ["(0.3300 ± 0.0033) kΩ", "(4.70 ± 0.12) kΩ"]
+  expect column.htmls()[0].text() == "(0.3300&nbsp;±&nbsp;0.0033)&nbsp;kΩ"
   expect column.htmls()[1].text() == "(4.70&nbsp;±&nbsp;0.12)&nbsp;kΩ"
+}
+
+test "HTML rows and cells follow the style's notation" {
+  column = column_of([("330", "3.3"), ("4700", "120")], Style { notation: :parenthesized })
+  expect column.htmls()[0].text() == "0.3300(33)&nbsp;×&nbsp;10<sup>3</sup>"
+  expect column.html_cells().map(cell => cell.into_text()) == ["0.3300(33)", "4.70(12)"]
 }
 
 test "one imprecise row is enough to raise the exponent, even if it isn't the largest" {
@@ -57,6 +64,12 @@ test "a heading may be a power, a unit, both or neither" {
     (Style { exponent: :fixed(0) }, "", ""),
     (Style {}, "10⁻⁶", "10<sup>−6</sup>"),
     (Style { exponent: :prefix, unit: "F" }, "µF", "µF"),
+    (Style { exponent: :prefix, unit: "F", symbols: :ascii }, "uF", "µF"),
+    (
+      Style { exponent: :prefix, unit: "µm", symbols: :ascii },
+      "1e-6 µm",
+      "10<sup>−6</sup>&nbsp;µm",
+    ),
     (Style { exponent: :fixed(0), unit: "<F>" }, "<F>", "&lt;F&gt;"),
     (Style { unit: "F", symbols: :ascii }, "1e-6 F", "10<sup>−6</sup>&nbsp;F"),
   )

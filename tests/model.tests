@@ -1,6 +1,7 @@
 // Compares what the package prints with a slow model. The model and the reader here share no code
 // with the package, and count everything in an i128.
 
+import markup
 import uncertainty { Column, Exponent, Measurement, Notation, Number, Policy, Style, Ties }
 
 // Numbers are counted in units of this place, which is finer than any that can be printed here.
@@ -167,34 +168,14 @@ fn check_printed(text: Str, sample: Sample, choices: Choices) -> Int {
   reading.exponent
 }
 
-test "what's printed reads back as the model's answer" (sample: Sample, choices: Choices) {
-  text = sample.measurement().round(choices.policy()).to_text(choices.style())
-  _ = check_printed(text, sample, choices)
-}
-
-test "so does each row of a column, with one exponent" (samples: List<Sample>, choices: Choices) {
-  column = Column(samples.map(sample => sample.measurement()), choices.policy(), choices.style())
-  texts = column.texts()
-  cells = column.text_cells()
-  expect texts.size == samples.size and cells.size == samples.size
-  for row, sample in samples {
-    expect check_printed(texts[row], sample, choices) == column.exponent()
-
-    // A cell and its heading say the same as the full text.
-    heading = column.text_heading()
-    suffix = if heading.starts_with("1e") { heading[1..] } else { " {heading}" }
-    _ = check_printed(cells[row].trim() + suffix, sample, choices)
-    expect cells[row].size == cells[0].size
-  }
-}
-
-test "HTML says what plain text does" (sample: Sample, choices: Choices) {
-  result = sample.measurement().round(choices.policy())
-  var text = result.to_html(choices.style()).into_text()
-  before_plus = if choices.notation is :plus_minus { " +" } else { "+" }
+// Returns HTML as ASCII would have it. A heading's power has no × before it, and becomes 1e3.
+fn html_as_ascii(html: Html, notation: Notation) -> Text {
+  var text: Text = html.text()
+  before_plus = if notation is :plus_minus { " +" } else { "+" }
   for (markup, ascii) in [
     ("&nbsp;×&nbsp;10<sup>", "e"),
     ("<sup>+", before_plus),
+    ("10<sup>", "1e"),
     ("</sup><sub>", "/"),
     ("</sup>", ""),
     ("</sub>", ""),
@@ -206,7 +187,117 @@ test "HTML says what plain text does" (sample: Sample, choices: Choices) {
     text = text.replace(markup, ascii)
   }
 
-  expect text == result.to_text(choices.style())
+  text
+}
+
+// The same for Unicode text.
+fn unicode_as_ascii(unicode: Str) -> Text {
+  var text = unicode.replace(" × 10", "e").replace("±", "+/-").replace("µ", "u")
+  for at, raised in "⁰¹²³⁴⁵⁶⁷⁸⁹⁻".char_list() {
+    if text.starts_with("10{raised}") { text = "1e{text[2..]}" }
+    text = text.replace("{raised}", "0123456789-"[at..at + 1])
+  }
+
+  text
+}
+
+// Tries each exponent from the lowest, until the largest number is short enough and none is padded.
+fn model_exponent(samples: [Sample], choices: Choices) -> Int {
+  if choices.scaling is :fixed(exponent) { return exponent }
+  var largest: i128 = 0, coarsest = finest_place
+  for sample in samples {
+    amounts = model_amounts(sample, choices)
+    size = max(max(amounts.value, -amounts.value), max(amounts.plus, amounts.minus))
+    if size > 0 { coarsest = max(coarsest, model_place(sample, choices)) }
+    largest = max(largest, size)
+  }
+
+  if largest == 0 { return 0 }
+  if choices.scaling is :automatic and coarsest <= 0 and largest >= one_at(-4) { return 0 }
+  step = if choices.scaling is :engineering | :prefix { 3 } else { 1 }
+  var exponent = -12
+  while largest >= one_at(exponent + step) or exponent < coarsest { exponent += step }
+  exponent
+}
+
+// Checks every way of writing one measurement.
+fn check_single(sample: Sample, choices: Choices) {
+  result = sample.measurement().round(choices.policy())
+  text = result.to_text(choices.style())
+  expect check_printed(text, sample, choices) == model_exponent([sample], choices)
+  expect unicode_as_ascii(result.to_text(Style { ..choices.style(), symbols: :unicode })) == text
+  expect html_as_ascii(result.to_html(choices.style()), choices.notation) == text
+}
+
+// Checks every way of writing a column.
+fn check_column(samples: [Sample], choices: Choices) {
+  measurements = samples.map(sample => sample.measurement())
+  column = Column(measurements, choices.policy(), choices.style())
+  unicode = Column(measurements, choices.policy(), Style { ..choices.style(), symbols: :unicode })
+  expect column.exponent() == model_exponent(samples, choices)
+
+  texts = column.texts()
+  expect texts.size == samples.size
+  expect unicode.texts().map(unicode_as_ascii) == texts
+  expect column.htmls().map(html => html_as_ascii(html, choices.notation)) == texts
+
+  heading = column.text_heading()
+  expect unicode_as_ascii(unicode.text_heading()) == heading
+  expect html_as_ascii(column.html_heading(), choices.notation) == heading
+
+  cells = column.text_cells()
+  html_cells = column.html_cells()
+  expect cells.size == samples.size and html_cells.size == samples.size
+  for row, sample in samples {
+    expect check_printed(texts[row], sample, choices) == column.exponent()
+
+    // A cell and its heading say the same as the full text.
+    suffix = if heading.starts_with("1e") { heading[1..] } else { " {heading}" }
+    expect check_printed(cells[row].trim() + suffix, sample, choices) == column.exponent()
+    expect cells[row].size == cells[0].size
+    expect html_as_ascii(html_cells[row], choices.notation) == squeezed(cells[row])
+  }
+
+  unicode_cells = unicode.text_cells()
+  expect unicode_cells.map(cell => squeezed(unicode_as_ascii(cell))) == cells.map(squeezed)
+  expect unicode_cells.all(cell => cell.char_count() == unicode_cells[0].char_count())
+}
+
+fn squeezed(cell: Str) -> Text { cell.words().list().join(" ") }
+
+test "what's printed reads back as the model's answer" (sample: Sample, choices: Choices) {
+  check_single(sample, choices)
+}
+
+test "so does each row of a column, with one exponent" (samples: List<Sample>, choices: Choices) {
+  check_column(samples, choices)
+}
+
+// A random column seldom has only small rows, so it would miss a prefix such as micro.
+test "a column of each size agrees with the model, in every style" {
+  choices = Choices {
+    rule: :two,
+    ties: :away_from_zero,
+    rounds_up: false,
+    notation: each(Notation.all),
+    scaling: each(Scaling.automatic, :scientific, :engineering, :prefix, :fixed(0), :fixed(-6)),
+  }
+
+  for exponent in -7..=7 {
+    small = Input { coefficient: :plain(3), exponent }
+    middle = Input { coefficient: :plain(47), exponent }
+    large = Input { coefficient: :plain(8125), exponent }
+    rows = [
+      Sample { is_negative: false, value: small, plus: small, minus: none },
+      Sample { is_negative: true, value: middle, plus: small, minus: middle },
+      Sample { is_negative: false, value: large, plus: middle, minus: none },
+    ]
+
+    for count in 1..=rows.size {
+      check_single(rows[count - 1], choices)
+      check_column(rows[..count], choices)
+    }
+  }
 }
 
 test "every uncertainty up to 1100 agrees with the model" {
