@@ -57,3 +57,57 @@ test "a unit that a prefix would distort keeps an exponent" {
   )
   expect written("1500", "25", unit) == "(1.500 ± 0.025) × 10³ {unit}"
 }
+
+// The SI's units that have no prefix of their own, and then the others that take one in practice.
+// A unit belongs here only if a prefix on it can't be read as anything else.
+const metric_units = """
+  A Bq C cd F g Gy H Hz J K kat lm lx m mol N Pa rad S s sr Sv T V W Wb \u{3a9} \u{2126} ohm
+  Ah B bar bit cal Ci Da eV Jy L l pc Torr VA Wh
+  """
+
+// Units that a reader knows, and that aren't a prefix on a metric unit.
+const other_units = """
+  ft in yd mi mil nmi kt kn pt qt gal lb lbf oz gr ct t ac ha a yr d h hr min au ly
+  psi atm at mmHg hp Btu mph rpm ppm ppb ppt dB Np G M u Å % °C °F ° rem
+  """
+
+const prefixes = "q r y z a f p n µ u m c d da h k M G T P E Z Y R Q"
+
+test "the metric units take a prefix, and no others are listed" {
+  expect prefixable_units.words().list().sorted() == metric_units.words().list().sorted()
+  for unit in metric_units.words() {
+    expect written("1500", "25", unit) == "(1.500 ± 0.025) k{unit}"
+  }
+}
+
+test "a unit that isn't metric keeps an exponent, alone or in a compound" {
+  rest = each("", "/s", " s")
+  for unit in other_units.words() {
+    expect written("1500", "25", unit + rest) == "(1.500 ± 0.025) × 10³ {unit}{rest}"
+  }
+}
+
+test "a unit never gets a second prefix" {
+  for prefix in prefixes.words() {
+    for unit in prefixable_units.words() {
+      expect for_unit(3, prefix + unit) is none and for_unit(3, "{prefix}{unit}/s") is none
+    }
+  }
+}
+
+test "a prefix never turns a unit into a different one" {
+  var spelled = Set.of(other_units.words().map(unit => "{unit}"))
+  for unit in prefixable_units.words() { spelled.add(unit) }
+  for exponent in -30..=30 {
+    for unit in prefixable_units.words() {
+      prefix = for_unit(exponent, unit) else continue
+      expect not spelled.has(prefix + unit)
+      spelled.add(prefix + unit)
+    }
+  }
+}
+
+test "no unit takes a prefix under a power" {
+  power = each("²", "³", "⁻¹", "2", "-1", "^2", "^(1/2)", "**2", " ²", " ^2", " 2", " -1", ".5")
+  for unit in prefixable_units.words() { expect for_unit(3, unit + power) is none }
+}
