@@ -26,5 +26,6 @@ SPEC.md is a short brief. These are the places where it could be read another wa
 - An exponent goes by the largest of the rounded value and its uncertainties, and in a column by the largest row. An exact zero has no say.
 - An exponent of 0 isn't written.
 - With `:prefix` and no unit, the prefix stands alone, as in `(47.12 ± 0.12) k`.
+- A compound unit takes its prefix on the first symbol, as in `km/s`. It keeps an exponent if that symbol has a power, even in words (`m squared`), or begins an abbreviation with `.p.` for "per" (`m.p.h.`).
 - Plain text uses the ASCII hyphen for minus. HTML uses U+2212, and no-break spaces.
 - With `:ascii`, micro is `u`. The unit is always written as it was given.

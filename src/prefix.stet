@@ -46,6 +46,9 @@ fn takes_prefix(unit: Str) -> Bool {
 }
 
 fn starts_another_factor(rest: Str) -> Bool {
+  // These only look like products: "m squared", "m sq.", "m cubed" and "m.p.h.".
+  if [" sq", " cu", ".p."].any(start => rest.starts_with(start)) { return false }
+
   ["/", " / ", " ", "·", "⋅", "*", "."].any(separator => {
     factor = rest.strip_prefix(separator) else return false
 

@@ -58,6 +58,16 @@ test "a unit that a prefix would distort keeps an exponent" {
   expect written("1500", "25", unit) == "(1.500 ± 0.025) × 10³ {unit}"
 }
 
+test "a power in words, or a dotted abbreviation, isn't taken for a product" {
+  unit = each("m squared", "m sq.", "m cubed", "m.p.h.", "m.p.g", "g.p.m.")
+  expect written("1500", "25", unit) == "(1.500 ± 0.025) × 10³ {unit}"
+}
+
+test "a product that's spelled much like those still takes a prefix" {
+  unit = each("N.m", "m.s-1", "N s", "m per second squared", "g/cu cm", "g.pc")
+  expect written("1500", "25", unit) == "(1.500 ± 0.025) k{unit}"
+}
+
 // The SI's units that have no prefix of their own, and then the others that take one in practice.
 // A unit belongs here only if a prefix on it can't be read as anything else.
 const metric_units = """
