@@ -21,6 +21,15 @@ pub spec fn rounded_quotient(dividend: Int, divisor: Int, mode: Round) -> Int {
   if is_rounded_quotient(below, dividend, divisor, mode) { below } else { below + 1 }
 }
 
+// How far `count` units of `place` are above the exact number, in steps of the finer of `place` and
+// the number's own last place.
+pub spec fn excess(count: Int, number: Number, place: Int) -> Int {
+  count * unit_size(number, place) - number.coefficient.value() * power(10, number.exponent - place)
+}
+
+// How many of those steps make one unit of `place`.
+pub spec fn unit_size(number: Number, place: Int) -> Int { power(10, place - number.exponent) }
+
 // Whether `n` is a positive number of exactly `count` digits.
 pub spec fn has_digits(n: Int, count: Int) -> Bool { power(10, count - 1) <= n < power(10, count) }
 

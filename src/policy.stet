@@ -29,6 +29,27 @@ internal fn Policy.uncertainty_mode(self) -> Round {
   if @rounds_uncertainty_up { :up } else { @ties.mode }
 }
 
+// Whether `count` units of `place` are the nearest to `number`. This and `rounds_side` say what a
+// policy promises without naming a `Round`, so that they'd notice the wrong one.
+pub spec fn is_nearest(count: Int, number: Number, place: Int, ties: Ties) -> Bool {
+  excess = exact.excess(count, number, place)
+  unit = exact.unit_size(number, place)
+  2 * excess.abs() < unit
+    or 2 * excess.abs() == unit and match ties {
+      :away_from_zero => (excess > 0) == (number.coefficient.value() > 0)
+      :to_even => count % 2 == 0
+    }
+}
+
+// Whether `count` units of `place` are what the policy makes of one side of an uncertainty.
+pub spec fn rounds_side(policy: Policy, count: Int, side: Number, place: Int) -> Bool {
+  if policy.rounds_uncertainty_up {
+    0 <= exact.excess(count, side, place) < exact.unit_size(side, place)
+  } else {
+    is_nearest(count, side, place, policy.ties)
+  }
+}
+
 // Returns the place at which an uncertainty ends, or none for zero, which has no significant
 // digits.
 internal fn Policy.place_for(self, uncertainty: Number) -> Place? {

@@ -7,7 +7,7 @@ import ./html
 import ./measurement { Measurement }
 import ./number { Place }
 import ./plain
-import ./policy { Policy }
+import ./policy { Policy, is_nearest, rounds_side }
 import ./scale { Scale }
 import ./style { Style }
 
@@ -38,12 +38,10 @@ pub fn Rounded.to_html(self, style: Style = Style {}) -> Html {
 
 // Each count is rounded from the caller's own number, since rounding in stages can be off by one.
 internal fn Rounded.new(measurement: Measurement, policy: Policy) -> Rounded {
-  spec mode = policy.uncertainty_mode()
-
   // All three are the caller's numbers, rounded once at the same place.
-  claim result.value.value() == exact.units(measurement.value, result.place, policy.ties.mode)
-  claim result.plus.value() == exact.units(measurement.plus, result.place, mode)
-  claim result.minus.value() == exact.units(measurement.minus, result.place, mode)
+  claim is_nearest(result.value.value(), measurement.value, result.place, policy.ties)
+  claim rounds_side(policy, result.plus.value(), measurement.plus, result.place)
+  claim rounds_side(policy, result.minus.value(), measurement.minus, result.place)
 
   // No uncertainty is lost or invented.
   claim (result.plus.value() > 0) == (measurement.plus.coefficient.value() > 0)
@@ -53,6 +51,13 @@ internal fn Rounded.new(measurement: Measurement, policy: Policy) -> Rounded {
   claim if policy.digits is :significant(count) {
     smaller = smaller_nonzero(result.plus.value(), result.minus.value())
     smaller == 0 or exact.has_digits(smaller, count)
+  }
+
+  // An exact value ends where it was given, with the same digits.
+  claim if measurement.plus.coefficient.value() == 0
+      and measurement.minus.coefficient.value() == 0 {
+    result.place == measurement.value.exponent
+      and result.value.value() == measurement.value.coefficient.value()
   }
 
   place = last_place(measurement, policy)
