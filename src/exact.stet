@@ -101,7 +101,8 @@ pub proof fn a_carry_moves_one_place(number: Number, count: Int, mode: Round) {
 
   spec place = place_of(number, count)
   claim if digit_count(units(number, place, mode).abs()) > count {
-    has_digits(units(number, place + 1, mode), count)
+    units(number, place, mode) == power(10, count)
+      and has_digits(units(number, place + 1, mode), count)
   } else {
     has_digits(units(number, place, mode), count)
   }

@@ -50,6 +50,31 @@ pub spec fn rounds_side(policy: Policy, count: Int, side: Number, place: Int) ->
   }
 }
 
+// Whether a side that ended at `place` would have more digits than the policy keeps.
+pub spec fn is_too_fine(policy: Policy, side: Number, place: Int) -> Bool {
+  unit = exact.unit_size(side, place)
+  match policy.digits {
+    // It would round to 10^count units, or more.
+    :significant(count) => {
+      gap = exact.excess(big.power(10, count), side, place)
+      if policy.rounds_uncertainty_up { gap < unit } else { 2 * gap <= unit }
+    }
+    // It's 35.5 units, or more.
+    :pdg => 2 * exact.excess(36, side, place) <= unit
+  }
+}
+
+pub proof fn finer_is_too_fine(policy: Policy, side: Number, fine: Int, coarse: Int) {
+  about is_too_fine(policy, side, fine), is_too_fine(policy, side, coarse)
+
+  require side.coefficient.value() >= 0, fine <= coarse
+  decreases coarse - fine
+
+  claim if is_too_fine(policy, side, coarse) { is_too_fine(policy, side, fine) }
+
+  if fine < coarse { finer_is_too_fine(policy, side, fine, coarse - 1) }
+}
+
 // Returns the place at which an uncertainty ends, or none for zero, which has no significant
 // digits.
 internal fn Policy.place_for(self, uncertainty: Number) -> Place? {
@@ -58,6 +83,11 @@ internal fn Policy.place_for(self, uncertainty: Number) -> Place? {
   claim if result is some(place) {
     kept = exact.units(uncertainty, place, @uncertainty_mode())
     kept >= 1 and if @digits is :significant(count) { exact.has_digits(kept, count) }
+  }
+
+  // It's the finest place that the policy allows, so 0.0994 doesn't become 0.10.
+  claim if result is some(place) {
+    not is_too_fine(self, uncertainty, place) and is_too_fine(self, uncertainty, place - 1)
   }
 
   if uncertainty.coefficient.is_zero() { return none }
@@ -71,8 +101,10 @@ internal fn Policy.place_for(self, uncertainty: Number) -> Place? {
 fn place_of_digit(uncertainty: Number, count: DigitCount, mode: Round) -> Place {
   proved require uncertainty.coefficient.value() > 0, mode is :half_up | :half_even | :up
   claim exact.has_digits(exact.units(uncertainty, result, mode), count)
+  claim exact.units(uncertainty, result - 1, mode) >= big.power(10, count)
 
   proof exact.a_carry_moves_one_place(uncertainty, count, mode)
+  proof exact.keeps_its_digits(uncertainty, count + 1, mode)
   place = uncertainty.leading_place() - count + 1
 
   // At two digits 0.0996 would come out as 0.100, which has three. So the last place moves up too.
@@ -84,6 +116,7 @@ fn place_of_digit(uncertainty: Number, count: DigitCount, mode: Round) -> Place 
 fn pdg_place(uncertainty: Number) -> Place {
   proved require uncertainty.coefficient.value() > 0
   claim every mode: Round { exact.units(uncertainty, result, mode) >= 1 }
+  claim 355 <= exact.units(uncertainty, result - 2, :down) < 3550
 
   leading = uncertainty.leading_place()
   first_three = uncertainty.count_at(leading - 2, :down)

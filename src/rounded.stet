@@ -7,7 +7,7 @@ import ./html
 import ./measurement { Measurement }
 import ./number { Place }
 import ./plain
-import ./policy { Policy, is_nearest, rounds_side }
+import ./policy { Policy, is_nearest, is_too_fine, rounds_side }
 import ./scale { Scale }
 import ./style { Style }
 
@@ -52,6 +52,11 @@ internal fn Rounded.new(measurement: Measurement, policy: Policy) -> Rounded {
     smaller = smaller_nonzero(result.plus.value(), result.minus.value())
     smaller == 0 or exact.has_digits(smaller, count)
   }
+
+  // They end at the finest place that the policy allows for either side that isn't zero.
+  spec sides = [measurement.plus, measurement.minus].filter(side => side.coefficient.value() > 0)
+  claim every side in sides { is_too_fine(policy, side, result.place - 1) }
+  claim sides.size == 0 or any side in sides { not is_too_fine(policy, side, result.place) }
 
   // An exact value ends where it was given, with the same digits.
   claim if measurement.plus.coefficient.value() == 0
