@@ -2,7 +2,18 @@
 
 // Returns the prefix for 10^`exponent`, or none if there isn't one or `unit` can't take it.
 pub fn for_unit(exponent: Int, unit: Str) -> Str? {
+  claim if result is some(prefix) { stands_for(prefix, exponent) }
+
   if takes_prefix(unit) { symbol(exponent) } else { none }
+}
+
+// Whether a reader would take `prefix` for 10^`exponent`. Each step from 1 is a factor of 1000.
+pub spec fn stands_for(prefix: [u8], exponent: Int) -> Bool {
+  steps = exponent.abs() / 3
+  letters = if exponent > 0 { "kMGTPEZYRQ" } else { "munpfazyrq" }
+  exponent % 3 == 0
+    and 1 <= steps <= 10
+    and if exponent == -6 { prefix == "µ" } else { prefix == [letters[steps - 1]] }
 }
 
 table symbol(exponent: Int) -> Str? {

@@ -6,7 +6,8 @@ import ./rounded { Rounded }
 import ./style { Exponent, Notation, Style }
 
 // The figures count in 10^`exponent` of `unit`. If there's a `prefix`, it stands for that power.
-pub data Scale { exponent: Power, prefix: Text, unit: Text }
+pub type Scale { pub readonly exponent: Power, pub readonly prefix: Text, pub readonly unit: Text }
+  claim @prefix.is_empty() or prefix.stands_for(@prefix, @exponent)
 
 // The decimal places that some figures cover: where the largest begins, and where the least precise
 // ends.
@@ -16,14 +17,14 @@ data Extent { leading: Int, last: Place } where last <= leading <= 1 << 59
 const lowest_plain_place = -4
 
 pub fn Scale.new(rounded: Rounded, style: Style) -> Scale {
-  claim obeys(result.exponent, style.exponent)
+  claim result.follows(style)
   claim style.exponent is :fixed(_) or needs_no_padding(rounded, result.exponent)
 
   Scale.for_extent(extent_of(rounded), style)
 }
 
 pub fn Scale.shared_by(rows: [Rounded], style: Style) -> Scale {
-  claim obeys(result.exponent, style.exponent)
+  claim result.follows(style)
   claim style.exponent is :fixed(_) or every row in rows { needs_no_padding(row, result.exponent) }
 
   var shared: Extent? = none
@@ -84,6 +85,14 @@ fn exponent_of(extent: Extent, choice: Exponent) -> Power {
     :engineering | :prefix => 3 * max(extent.leading.floor_div(3), extent.last.ceil_div(3))
     :fixed(exponent) => exponent
   }
+}
+
+// Whether the scale has the style's unit, the kind of exponent that it asks for, and no prefix
+// unless it asks for one.
+pub spec fn Scale.follows(self, style: Style) -> Bool {
+  @unit == style.unit
+    and obeys(@exponent, style.exponent)
+    and (@prefix.is_empty() or style.exponent is :prefix)
 }
 
 pub spec fn obeys(exponent: Int, choice: Exponent) -> Bool {
