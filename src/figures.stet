@@ -14,20 +14,7 @@ pub data Figures { is_negative: Bool, value: Text, margin: Margin }
 
 // Returns the figures that go in front of × 10^`exponent`.
 pub fn Figures.new(rounded: Rounded, exponent: Power, notation: Notation) -> Figures {
-  spec shown_place = rounded.place - exponent
-  claim result.is_negative == (rounded.value.value() < 0)
-  claim exact.spells(result.value, rounded.value.value().abs(), shown_place)
-
-  // The uncertainty ends where the value does.
-  claim {
-    side_place = if notation is :parenthesized and shown_place < 0 { 0 } else { shown_place }
-    match result.margin {
-      :symmetric(both) => exact.spells(both, rounded.plus.value().abs(), side_place)
-        and exact.spells(both, rounded.minus.value().abs(), side_place)
-      :lopsided(plus, minus) => exact.spells(plus, rounded.plus.value().abs(), side_place)
-        and exact.spells(minus, rounded.minus.value().abs(), side_place)
-    }
-  }
+  claim result.spell(rounded, exponent, notation)
 
   place = rounded.place - exponent
 
@@ -45,6 +32,23 @@ pub fn Figures.new(rounded: Rounded, exponent: Power, notation: Notation) -> Fig
     value: digits(rounded.value.magnitude, place),
     margin: if plus == minus { :symmetric(plus) } else { :lopsided(plus, minus) },
   }
+}
+
+// Whether these figures, times 10^`exponent`, are the rounded numbers down to their last place.
+pub spec fn Figures.spell(self, rounded: Rounded, exponent: Int, notation: Notation) -> Bool {
+  place = rounded.place - exponent
+
+  // The uncertainty ends where the value does.
+  side_place = if notation is :parenthesized and place < 0 { 0 } else { place }
+  (plus, minus) = match @margin {
+    :symmetric(both) => (both, both)
+    :lopsided(above, below) => (above, below)
+  }
+
+  @is_negative == (rounded.value.value() < 0)
+    and exact.spells(@value, rounded.value.value().abs(), place)
+    and exact.spells(plus, rounded.plus.value().abs(), side_place)
+    and exact.spells(minus, rounded.minus.value().abs(), side_place)
 }
 
 // Writes `count` units of `place`, so 120 is "0.120" at place -3 and "12000" at place 2.

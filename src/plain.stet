@@ -1,6 +1,7 @@
 // Writes measurements as plain text.
 
 import ./figures { Figures }
+import ./layout { medium_of }
 import ./rounded { Rounded }
 import ./scale { Scale }
 import ./style { Style, Symbols }
@@ -9,6 +10,8 @@ const superscript_digits = ['⁰', '¹', '²', '³', '⁴', '⁵', '⁶', '⁷',
 
 // Returns the whole measurement, such as "(9.813 ± 0.030) × 10³ m".
 pub fn quantity(rounded: Rounded, scale: Scale, style: Style) -> Text {
+  claim layout.is_quantity(result, rounded, scale, style.notation, medium_of(style.symbols))
+
   figures = Figures(rounded, scale.exponent, style.notation)
   var text = value(figures) + margin(figures, style)
   if scale.needs_grouping(style.notation) { text = "({text})" }
@@ -78,8 +81,12 @@ fn unit(scale: Scale, symbols: Symbols) -> Text {
 }
 
 fn superscript(n: Int) -> Text {
+  claim result == layout.raised(signed_decimal(n))
+
   var text = ""
-  for c in "{n}".bytes {
+  for at, c in "{n}".bytes {
+    invariant text == layout.raised(signed_decimal(n)[..at])
+
     text.push_char(if c.to_digit(10) is some(digit) { superscript_digits[digit] } else { '⁻' })
   }
 

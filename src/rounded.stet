@@ -4,6 +4,7 @@ import big
 import markup
 import ./exact
 import ./html
+import ./layout { is_quantity, medium_of }
 import ./measurement { Measurement }
 import ./number { Place }
 import ./plain
@@ -28,6 +29,11 @@ pub Rounded is Shown {
 
 // Writes the measurement as plain text, such as "9.813 ± 0.030".
 pub fn Rounded.to_text(self, style: Style = Style {}) -> Text {
+  claim any scale: Scale {
+    scale.suits(self, style)
+      and is_quantity(result, self, scale, style.notation, medium_of(style.symbols))
+  }
+
   plain.quantity(self, Scale(self, style), style)
 }
 

@@ -17,8 +17,7 @@ data Extent { leading: Int, last: Place } where last <= leading <= 1 << 59
 const lowest_plain_place = -4
 
 pub fn Scale.new(rounded: Rounded, style: Style) -> Scale {
-  claim result.follows(style)
-  claim style.exponent is :fixed(_) or needs_no_padding(rounded, result.exponent)
+  claim result.suits(rounded, style)
 
   Scale.for_extent(extent_of(rounded), style)
 }
@@ -93,6 +92,11 @@ pub spec fn Scale.follows(self, style: Style) -> Bool {
   @unit == style.unit
     and obeys(@exponent, style.exponent)
     and (@prefix.is_empty() or style.exponent is :prefix)
+}
+
+// Whether it also adds no zeros to `rounded`, unless the caller fixed the exponent.
+pub spec fn Scale.suits(self, rounded: Rounded, style: Style) -> Bool {
+  @follows(style) and (style.exponent is :fixed(_) or needs_no_padding(rounded, @exponent))
 }
 
 pub spec fn obeys(exponent: Int, choice: Exponent) -> Bool {
