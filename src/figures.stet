@@ -15,6 +15,7 @@ pub data Figures { is_negative: Bool, value: Text, margin: Margin }
 // Returns the figures that go in front of × 10^`exponent`.
 pub fn Figures.new(rounded: Rounded, exponent: Power, notation: Notation) -> Figures {
   claim result.spell(rounded, exponent, notation)
+  claim result.are_numerals()
 
   place = rounded.place - exponent
 
@@ -51,10 +52,23 @@ pub spec fn Figures.spell(self, rounded: Rounded, exponent: Int, notation: Notat
     and exact.spells(minus, rounded.minus.value().abs(), side_place)
 }
 
+// Whether they're only digits and points, and so need no escaping in HTML.
+pub spec fn Figures.are_numerals(self) -> Bool {
+  is_numeral(@value) and match @margin {
+    :symmetric(both) => is_numeral(both)
+    :lopsided(plus, minus) => is_numeral(plus) and is_numeral(minus)
+  }
+}
+
+spec fn is_numeral(text: [u8]) -> Bool {
+  every c in text { c is '0'..='9' | '.' }
+}
+
 // Writes `count` units of `place`, so 120 is "0.120" at place -3 and "12000" at place 2.
 fn digits(count: big.Nat, place: Int) -> Text {
   proved require place > -(1 << 61)
   claim exact.spells(result, count.value(), place)
+  claim is_numeral(result)
 
   if place >= 0 and count.is_zero() { return "0" }
   bare = count.decimal()

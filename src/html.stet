@@ -3,6 +3,7 @@
 
 import markup
 import ./figures { Figures }
+import ./layout
 import ./number { Power }
 import ./rounded { Rounded }
 import ./scale { Scale }
@@ -10,6 +11,8 @@ import ./style { Notation }
 
 // Returns the whole measurement, with its exponent and unit.
 pub fn quantity(rounded: Rounded, scale: Scale, notation: Notation) -> Html {
+  claim layout.is_quantity(result.text(), rounded, scale, notation, :html)
+
   var html = numbers(Figures(rounded, scale.exponent, notation), notation)
   if scale.needs_grouping(notation) { html = "({html})" }
   if scale.has_power() { html = "{html}&nbsp;×&nbsp;{power(scale.exponent)}" }
@@ -26,6 +29,8 @@ pub fn heading(scale: Scale) -> Html {
 
 // Returns the value and its uncertainty by themselves.
 pub fn numbers(figures: Figures, notation: Notation) -> Html {
+  claim if figures.are_numerals() { result.text() == layout.numbers(figures, notation, :html) }
+
   value = if figures.is_negative { "−{figures.value}" } else { figures.value }
   match (notation, figures.margin) {
     (:plus_minus, :symmetric(both)) => "{value}&nbsp;±&nbsp;{both}"
@@ -36,5 +41,7 @@ pub fn numbers(figures: Figures, notation: Notation) -> Html {
 }
 
 fn power(exponent: Power) -> Html {
+  claim result.text() == layout.power_of_ten(exponent, :html)
+
   if exponent < 0 { "10<sup>−{-exponent}</sup>" } else { "10<sup>{exponent}</sup>" }
 }

@@ -6,7 +6,7 @@ import ./rounded { Rounded }
 import ./scale { Scale }
 import ./style { Notation, Symbols }
 
-pub spec type Medium = unicode | ascii
+pub spec type Medium = unicode | ascii | html
 
 pub spec fn medium_of(symbols: Symbols) -> Medium {
   if symbols is :ascii { :ascii } else { :unicode }
@@ -37,7 +37,7 @@ pub spec fn quantity(numbers: [u8], scale: Scale, notation: Notation, medium: Me
   unit = if scale.prefix.size + scale.unit.size == 0 {
     ""
   } else {
-    " " + prefixed_unit(scale, medium)
+    space(medium) + prefixed_unit(scale, medium)
   }
 
   // Without the parentheses, what follows would seem to apply only to the uncertainty.
@@ -48,29 +48,55 @@ pub spec fn quantity(numbers: [u8], scale: Scale, notation: Notation, medium: Me
 pub spec fn numbers(figures: Figures, notation: Notation, medium: Medium) -> [u8] {
   opaque
 
-  (if figures.is_negative { "-" } else { "" }) + figures.value + margin(figures, notation, medium)
+  sign = if figures.is_negative { minus_sign(medium) } else { "" }
+  sign + figures.value + margin(figures, notation, medium)
 }
 
 pub spec fn margin(figures: Figures, notation: Notation, medium: Medium) -> [u8] {
   match (figures.margin, notation) {
-    (:symmetric(both), :plus_minus) => (if medium is :ascii { " +/- " } else { " ± " }) + both
+    (:symmetric(both), :plus_minus) =>
+      space(medium) + (if medium is :ascii { "+/-" } else { "±" }) + space(medium) + both
     (:symmetric(both), :parenthesized) => "(" + both + ")"
-    (:lopsided(plus, minus), :plus_minus) => " +" + plus + "/-" + minus
-    (:lopsided(plus, minus), :parenthesized) => "(+" + plus + "/-" + minus + ")"
+    (:lopsided(plus, minus), :plus_minus) =>
+      (if medium is :html { "" } else { " " }) + sides(plus, minus, medium)
+    (:lopsided(plus, minus), :parenthesized) => "(" + sides(plus, minus, medium) + ")"
+  }
+}
+
+spec fn sides(plus: [u8], minus: [u8], medium: Medium) -> [u8] {
+  if medium is :html {
+    "<sup>+" + plus + "</sup><sub>−" + minus + "</sub>"
+  } else {
+    "+" + plus + "/-" + minus
   }
 }
 
 spec fn times(exponent: Int, medium: Medium) -> [u8] {
-  if medium is :ascii {
-    "e" + signed_decimal(exponent)
-  } else {
-    " × 10" + raised(signed_decimal(exponent))
+  if medium is :ascii { return "e" + signed_decimal(exponent) }
+  space(medium) + "×" + space(medium) + power_of_ten(exponent, medium)
+}
+
+pub spec fn power_of_ten(exponent: Int, medium: Medium) -> [u8] {
+  sign = if exponent < 0 { minus_sign(medium) } else { "" }
+  match medium {
+    :unicode => "10" + raised(signed_decimal(exponent))
+    :ascii => "1e" + signed_decimal(exponent)
+    :html => "10<sup>" + sign + decimal(exponent.abs()) + "</sup>"
   }
 }
 
 spec fn prefixed_unit(scale: Scale, medium: Medium) -> [u8] {
   is_micro = scale.prefix.size > 0 and scale.exponent == -6
-  (if is_micro and medium is :ascii { "u" } else { scale.prefix }) + scale.unit
+  prefix = if is_micro and medium is :ascii { "u" } else { scale.prefix }
+  prefix + if medium is :html { scale.unit.bytes.html_escaped() } else { scale.unit }
+}
+
+spec fn space(medium: Medium) -> [u8] {
+  if medium is :html { "&nbsp;" } else { " " }
+}
+
+spec fn minus_sign(medium: Medium) -> [u8] {
+  if medium is :html { "−" } else { "-" }
 }
 
 pub spec fn raised(number: [u8]) -> [u8] { number.flat_map(raised_char) }

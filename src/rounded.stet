@@ -39,6 +39,10 @@ pub fn Rounded.to_text(self, style: Style = Style {}) -> Text {
 
 // Writes the measurement as HTML, with the unit escaped.
 pub fn Rounded.to_html(self, style: Style = Style {}) -> Html {
+  claim any scale: Scale {
+    scale.suits(self, style) and is_quantity(result.text(), self, scale, style.notation, :html)
+  }
+
   html.quantity(self, Scale(self, style), style.notation)
 }
 
