@@ -22,6 +22,8 @@ pub fn quantity(rounded: Rounded, scale: Scale, notation: Notation) -> Html {
 
 // Returns the exponent and the unit by themselves.
 pub fn heading(scale: Scale) -> Html {
+  claim result.text() == layout.heading(scale, :html)
+
   unit: Html = "{scale.prefix}{scale.unit}"
   if not scale.has_power() { return unit }
   if scale.has_unit() { "{power(scale.exponent)}&nbsp;{unit}" } else { power(scale.exponent) }

@@ -45,6 +45,20 @@ pub spec fn quantity(numbers: [u8], scale: Scale, notation: Notation, medium: Me
   (if is_grouped { "(" + numbers + ")" } else { numbers }) + power + unit
 }
 
+// What a column's cells count in.
+pub spec fn heading(scale: Scale, medium: Medium) -> [u8] {
+  if scale.exponent == 0 or scale.prefix.size > 0 { return prefixed_unit(scale, medium) }
+  unit = if scale.unit.size == 0 { "" } else { space(medium) + prefixed_unit(scale, medium) }
+  power_of_ten(scale.exponent, medium) + unit
+}
+
+// Whether `output` is just the figures, as they're made for the heading's power of ten.
+pub spec fn is_html_cell(output: [u8], rounded: Rounded, scale: Scale, notation: Notation) -> Bool {
+  any figures: Figures {
+    figures.spell(rounded, scale.exponent, notation) and output == numbers(figures, notation, :html)
+  }
+}
+
 pub spec fn numbers(figures: Figures, notation: Notation, medium: Medium) -> [u8] {
   opaque
 

@@ -22,6 +22,8 @@ pub fn quantity(rounded: Rounded, scale: Scale, style: Style) -> Text {
 
 // Returns the exponent and the unit by themselves, such as "10³ m".
 pub fn heading(scale: Scale, symbols: Symbols) -> Text {
+  claim result == layout.heading(scale, medium_of(symbols))
+
   if not scale.has_power() { return unit(scale, symbols) }
   power = match symbols {
     :unicode => "10{superscript(scale.exponent)}"
