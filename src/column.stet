@@ -3,7 +3,7 @@
 import markup
 import ./figures { Figures }
 import ./html
-import ./layout { is_html_cell, is_quantity, medium_of }
+import ./layout { is_html_cell, is_quantity, is_text_cell, medium_of }
 import ./measurement { Measurement }
 import ./plain
 import ./policy { Policy }
@@ -72,7 +72,14 @@ pub fn Column.html_heading(self) -> Html {
 
 // Returns each row without its exponent and unit, to go under the heading. The cells are padded to
 // one width, with their values' decimal points in line.
-pub fn Column.text_cells(self) -> List<Text> { plain.aligned(@figures(), @style) }
+pub fn Column.text_cells(self) -> List<Text> {
+  claim result.size == @rows.size
+  claim every at, cell in result {
+    is_text_cell(cell, @rows[at], @scale, @style.notation, medium_of(@style.symbols))
+  }
+
+  plain.aligned(@figures(), @style)
+}
 
 // The same as `text_cells`, in HTML and with no padding.
 pub fn Column.html_cells(self) -> List<Html> {

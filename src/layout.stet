@@ -59,11 +59,48 @@ pub spec fn is_html_cell(output: [u8], rounded: Rounded, scale: Scale, notation:
   }
 }
 
+// The same for a cell of plain text, which may be padded.
+pub spec fn is_text_cell(
+  output: [u8],
+  rounded: Rounded,
+  scale: Scale,
+  notation: Notation,
+  medium: Medium,
+) -> Bool {
+  any figures: Figures {
+    figures.spell(rounded, scale.exponent, notation)
+      and is_padded(output, figures, notation, medium)
+  }
+}
+
+// How many spaces a cell has before its value, after its value, and after its uncertainty.
+pub spec data Padding { before: Int, between: Int, after: Int }
+
+pub spec fn is_padded(output: [u8], figures: Figures, notation: Notation, medium: Medium) -> Bool {
+  opaque
+
+  any padding: Padding {
+    (notation is :plus_minus or padding.between == 0)
+      and output == padded(figures, padding, notation, medium)
+  }
+}
+
+pub spec fn padded(figures: Figures, padding: Padding, notation: Notation, medium: Medium) -> [u8] {
+  repeated_byte(' ', padding.before)
+    + signed_value(figures, medium)
+    + repeated_byte(' ', padding.between)
+    + margin(figures, notation, medium)
+    + repeated_byte(' ', padding.after)
+}
+
 pub spec fn numbers(figures: Figures, notation: Notation, medium: Medium) -> [u8] {
   opaque
 
-  sign = if figures.is_negative { minus_sign(medium) } else { "" }
-  sign + figures.value + margin(figures, notation, medium)
+  signed_value(figures, medium) + margin(figures, notation, medium)
+}
+
+pub spec fn signed_value(figures: Figures, medium: Medium) -> [u8] {
+  (if figures.is_negative { minus_sign(medium) } else { "" }) + figures.value
 }
 
 pub spec fn margin(figures: Figures, notation: Notation, medium: Medium) -> [u8] {

@@ -35,6 +35,10 @@ pub fn heading(scale: Scale, symbols: Symbols) -> Text {
 
 // Returns each value and its uncertainty, padded to one width, with the decimal points in line.
 pub fn aligned(rows: [Figures], style: Style) -> List<Text> {
+  spec medium = medium_of(style.symbols)
+  claim result.size == rows.size
+  claim every at, cell in result { layout.is_padded(cell, rows[at], style.notation, medium) }
+
   bare = rows.map(value)
   whole_width = widest(bare, whole_size)
   values = bare.map(text => " ".repeat(whole_width - whole_size(text)) + text)
@@ -43,6 +47,18 @@ pub fn aligned(rows: [Figures], style: Style) -> List<Text> {
   value_width = if style.notation is :plus_minus { widest(values, Str.char_count) } else { 0 }
   cells = List.filled_by(rows.size, i => values[i].pad_end(value_width) + margin(rows[i], style))
   cell_width = widest(cells, Str.char_count)
+  prove every at in 0..rows.size {
+    layout.is_padded(cells[at].pad_end(cell_width), rows[at], style.notation, medium)
+  } by {
+    padding = layout.Padding {
+      before: whole_width - whole_size(bare[at]),
+      between: max(value_width - values[at].char_count(), 0),
+      after: cell_width - cells[at].char_count(),
+    }
+
+    prove cells[at].pad_end(cell_width) == layout.padded(rows[at], padding, style.notation, medium)
+  }
+
   cells.map(cell => cell.pad_end(cell_width))
 }
 
