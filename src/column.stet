@@ -24,6 +24,7 @@ pub fn Column.new(
   claim result.style == style and result.exponent() == result.scale.exponent
   claim result.rows.size == measurements.size
   claim every at, row in result.rows { row == measurements[at].round(policy) }
+  claim every at, row in result.rows { row.is_rounding_of(measurements[at], policy) }
   claim scale.obeys(result.exponent(), style.exponent)
   claim style.exponent is :fixed(_)
     or every row in result.rows { scale.needs_no_padding(row, result.exponent()) }

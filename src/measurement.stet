@@ -49,4 +49,8 @@ pub fn Measurement.of_floats(value: F64, uncertainty: F64) -> Measurement fails 
 }
 
 // Rounds the uncertainty as the policy says, and then the value at the same place.
-pub fn Measurement.round(self, policy: Policy = Policy {}) -> Rounded { Rounded(self, policy) }
+pub fn Measurement.round(self, policy: Policy = Policy {}) -> Rounded {
+  claim result.is_rounding_of(self, policy)
+
+  Rounded(self, policy)
+}

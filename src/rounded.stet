@@ -48,32 +48,7 @@ pub fn Rounded.to_html(self, style: Style = Style {}) -> Html {
 
 // Each count is rounded from the caller's own number, since rounding in stages can be off by one.
 internal fn Rounded.new(measurement: Measurement, policy: Policy) -> Rounded {
-  // All three are the caller's numbers, rounded once at the same place.
-  claim is_nearest(result.value.value(), measurement.value, result.place, policy.ties)
-  claim rounds_side(policy, result.plus.value(), measurement.plus, result.place)
-  claim rounds_side(policy, result.minus.value(), measurement.minus, result.place)
-
-  // No uncertainty is lost or invented.
-  claim (result.plus.value() > 0) == (measurement.plus.coefficient.value() > 0)
-  claim (result.minus.value() > 0) == (measurement.minus.coefficient.value() > 0)
-
-  // The smaller side that isn't zero has exactly the digits that were asked for.
-  claim if policy.digits is :significant(count) {
-    smaller = smaller_nonzero(result.plus.value(), result.minus.value())
-    smaller == 0 or exact.has_digits(smaller, count)
-  }
-
-  // They end at the finest place that the policy allows for either side that isn't zero.
-  spec sides = [measurement.plus, measurement.minus].filter(side => side.coefficient.value() > 0)
-  claim every side in sides { is_too_fine(policy, side, result.place - 1) }
-  claim sides.size == 0 or any side in sides { not is_too_fine(policy, side, result.place) }
-
-  // An exact value ends where it was given, with the same digits.
-  claim if measurement.plus.coefficient.value() == 0
-      and measurement.minus.coefficient.value() == 0 {
-    result.place == measurement.value.exponent
-      and result.value.value() == measurement.value.coefficient.value()
-  }
+  claim result.is_rounding_of(measurement, policy)
 
   place = last_place(measurement, policy)
   Rounded {
@@ -91,6 +66,46 @@ fn last_place(measurement: Measurement, policy: Policy) -> Place {
     (some(plus), some(minus)) => min(plus, minus)
     (some(place), none) | (none, some(place)) => place
     (none, none) => measurement.value.exponent
+  }
+}
+
+// All that rounding promises.
+internal spec fn Rounded.is_rounding_of(self, measurement: Measurement, policy: Policy) -> Bool {
+  @is_rounded_once(measurement, policy)
+    and @keeps_each_side(measurement)
+    and @has_digits_of(policy)
+    and @ends_where_it_should(measurement, policy)
+}
+
+// All three are the caller's numbers, rounded once at the same place.
+spec fn Rounded.is_rounded_once(self, measurement: Measurement, policy: Policy) -> Bool {
+  is_nearest(@value.value(), measurement.value, @place, policy.ties)
+    and rounds_side(policy, @plus.value(), measurement.plus, @place)
+    and rounds_side(policy, @minus.value(), measurement.minus, @place)
+}
+
+// No uncertainty is lost or invented.
+spec fn Rounded.keeps_each_side(self, measurement: Measurement) -> Bool {
+  (@plus.value() > 0) == (measurement.plus.coefficient.value() > 0)
+    and (@minus.value() > 0) == (measurement.minus.coefficient.value() > 0)
+}
+
+// The smaller side that isn't zero has exactly the digits that were asked for.
+spec fn Rounded.has_digits_of(self, policy: Policy) -> Bool {
+  :significant(count) = policy.digits else return true
+  smaller = smaller_nonzero(@plus.value(), @minus.value())
+  smaller == 0 or exact.has_digits(smaller, count)
+}
+
+// An exact value ends where it was given, with the same digits. Any other ends at the finest place
+// that the policy allows for either side that isn't zero.
+spec fn Rounded.ends_where_it_should(self, measurement: Measurement, policy: Policy) -> Bool {
+  sides = [measurement.plus, measurement.minus].filter(side => side.coefficient.value() > 0)
+  if sides.size == 0 {
+    @place == measurement.value.exponent and @value.value() == measurement.value.coefficient.value()
+  } else {
+    (every side in sides { is_too_fine(policy, side, @place - 1) })
+      and any side in sides { not is_too_fine(policy, side, @place) }
   }
 }
 
