@@ -16,6 +16,11 @@ pub Measurement is Equal
 
 // Returns `value` ± `uncertainty`.
 pub fn Measurement.new(value: Number, uncertainty: Number) -> Measurement fails Problem {
+  claim fails == uncertainty.coefficient.negative
+  claim if succeeds {
+    result.value == value and result.plus == uncertainty and result.minus == uncertainty
+  }
+
   Measurement.lopsided(value, uncertainty, uncertainty)
 }
 

@@ -18,6 +18,14 @@ test "a negative uncertainty is refused on either side" {
   expect Measurement.of_floats(1.0, -0.0).plus == Number(0)
 }
 
+test "text and floats reach a measurement unchanged" (value: Int, plus: u16, minus: u16) {
+  measurement = Measurement.parse_lopsided("{value}e-3", "{plus}.0", "{minus}e2")
+  expect measurement
+    == Measurement.lopsided(Number(value, -3), Number(10 * plus, -1), Number(minus, 2))
+  expect Measurement.parse("{value}", "{plus}") == Measurement(Number(value), Number(plus))
+  expect Measurement.of_floats(F64(minus), F64(plus)) == Measurement(Number(minus), Number(plus))
+}
+
 test "a bad number is named" {
   expect Measurement.parse("1", "n/a") fails :not_a_number("n/a")
   expect Measurement.of_floats(1.0, F64.infinity()) fails :not_finite
