@@ -133,11 +133,16 @@ fn read_back(text: Str, notation: Notation) -> Reading {
       exponent - (number.cut('.').1 else "").size
     }
 
+    expect not number.starts_with("0") or number.cut('.').0 == "0"
+
     var amount: i128 = 0
     for digit in number.replace(".", "").bytes { amount = 10 * amount + (digit - '0') }
     amounts.push(amount * one_at(place))
     last_places.push(place)
   }
+
+  // Two sides that round alike are written once.
+  expect (numbers.size == 2) == (amounts[1] == amounts[amounts.size - 1])
 
   is_negative = figures.trim_prefix("(").starts_with("-")
   expect not (is_negative and amounts[0] == 0)
@@ -223,6 +228,8 @@ fn model_exponent(samples: [Sample], choices: Choices) -> Int {
 // Checks every way of writing one measurement.
 fn check_single(sample: Sample, choices: Choices) {
   result = sample.measurement().round(choices.policy())
+  expect "{result}" == result.to_text(Style {})
+
   text = result.to_text(choices.style())
   expect check_printed(text, sample, choices) == model_exponent([sample], choices)
   expect unicode_as_ascii(result.to_text(Style { ..choices.style(), symbols: :unicode })) == text
@@ -254,13 +261,29 @@ fn check_column(samples: [Sample], choices: Choices) {
     // A cell and its heading say the same as the full text.
     suffix = if heading.starts_with("1e") { heading[1..] } else { " {heading}" }
     expect check_printed(cells[row].trim() + suffix, sample, choices) == column.exponent()
-    expect cells[row].size == cells[0].size
     expect html_as_ascii(html_cells[row], choices.notation) == squeezed(cells[row])
   }
+
+  check_alignment(cells, choices.notation)
 
   unicode_cells = unicode.text_cells()
   expect unicode_cells.map(cell => squeezed(unicode_as_ascii(cell))) == cells.map(squeezed)
   expect unicode_cells.all(cell => cell.char_count() == unicode_cells[0].char_count())
+}
+
+// The cells have one width and no more than they need, and their points and margins are in line.
+fn check_alignment(cells: [Text], notation: Notation) {
+  first = cells.first() else return
+  expect cells.any(cell => not cell.starts_with(" ")) and cells.any(cell => not cell.ends_with(" "))
+  for cell in cells {
+    expect cell.size == first.size and point_at(cell) == point_at(first)
+    if notation is :plus_minus { expect cell.find('+') == first.find('+') }
+  }
+}
+
+// Returns where the value's decimal point is, or would be.
+fn point_at(cell: Str) -> Int {
+  cell.skip(cell.skip(0, ascii_set(" -")), ascii_set("0123456789"))
 }
 
 fn squeezed(cell: Str) -> Text { cell.words().list().join(" ") }
