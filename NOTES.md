@@ -6,6 +6,7 @@ SPEC.md is a short brief. These are the places where it could be read another wa
 - **Which side of a lopsided uncertainty sets the decimal place?** The smaller nonzero one, so that neither side vanishes or is inflated. The larger side may then show more digits than the policy asks for, as in `10.000 +5.000/-0.003`.
 - **Is engineering notation a third notation, or a choice of exponent?** A choice of exponent, which goes with both the plus-minus and the parenthesized form.
 - **May engineering notation pad with zeros that aren't significant?** No. 470 ± 50 at one digit is `(0.47 ± 0.05) × 10³`, though its first digit is then after the point.
+- **May a prefix stand alone?** With `:prefix` and no unit it does, as in `(47.12 ± 0.12) k`. But a reader could take `(12.3 ± 1.2) m` for meters, and `T` for teslas, which strains rule 5. An exponent in its place would be safer.
 - **How long may a number be?** The brief gives no limit, but the 12 characters of `1e2000000000` could ask for gigabytes of output. So reading text has a `max_digits` option, which is 5,000 unless the caller raises it.
 
 ## Rules that must always hold
@@ -25,7 +26,6 @@ SPEC.md is a short brief. These are the places where it could be read another wa
 - In parentheses an uncertainty has no decimal point, so 12.3 ± 1.2 is `12.3(12)`.
 - An exponent goes by the largest of the rounded value and its uncertainties, and in a column by the largest row. An exact zero has no say.
 - An exponent of 0 isn't written.
-- With `:prefix` and no unit, the prefix stands alone, as in `(47.12 ± 0.12) k`.
 - A compound unit takes its prefix on the first symbol, as in `km/s`. It keeps an exponent if that symbol has a power, even in words (`m squared`), or begins an abbreviation with `.p.` for "per" (`m.p.h.`).
 - Plain text uses the ASCII hyphen for minus. HTML uses U+2212, and no-break spaces.
 - With `:ascii`, micro is `u`. The unit is always written as it was given.

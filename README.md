@@ -61,13 +61,34 @@ The first choice in each row is the default.
 - The smaller nonzero side of a lopsided uncertainty sets the decimal place.
 
 ## What's proved, and what's tested
-These are proved for every input:
-- The rounded value and both sides of its uncertainty are your numbers, each rounded once, at the same decimal place.
-- An uncertainty that isn't zero never rounds to zero.
-- With `:significant(n)`, the uncertainty (or its smaller nonzero side) has exactly n digits, even after a carry.
-- The digits that are made for the value and its uncertainty spell those rounded numbers, and end at the same place, with their trailing zeros.
-- An exponent that's chosen for you never calls for zeros that weren't measured, in any row of a column. An engineering exponent is a multiple of three, and a fixed one is obeyed.
+These are proved for every input.
 
-The rest is only tested: reading text and floats, the thresholds of `:pdg`, which rounding mode each policy selects, which of the allowed exponents is chosen, prefixes and units, joining the digits with their signs, exponent and markup, and lining up cells. Besides examples, the tests read the finished text back and compare it with a separate, slow model.
+**Reading**
+- `Number.parse` keeps the sign, the exponent and every digit that std's `decimal.split` finds in your text. It refuses only text that isn't a decimal number, or that's longer than `max_digits`.
+- `Measurement(…)` and `.lopsided` keep your numbers as they are, and refuse only a negative uncertainty.
+
+**Rounding,** alone or in a column
+- The value and both sides of its uncertainty are your numbers, each rounded once, at the same decimal place.
+- Each goes to the nearest, and a tie goes the way that you chose. With `rounds_uncertainty_up`, a side is never understated, and is less than one unit of that place too high.
+- An uncertainty that isn't zero never rounds to zero.
+- The place is the finest that your policy allows. With `:significant(n)`, the uncertainty (or its smaller nonzero side) has exactly n digits, even after a carry. With `:pdg`, it goes from two digits to one at 355.
+- A value with no uncertainty ends where you ended it, with the same digits.
+
+**Writing,** as Unicode, ASCII or HTML
+- The output has the rounded numbers in the notation that you chose, with their signs and trailing zeros, and they end at the same place. Then comes your unit, which is escaped in HTML. src/layout.stet gives each form.
+- The exponent that's written, or that the prefix stands for, is the one that those digits were made for.
+- An exponent that's chosen for you never calls for zeros that weren't measured. An engineering exponent is a multiple of three, a fixed one is obeyed, and there's no prefix unless you ask for one.
+- A column's rows, cells and heading all use one exponent or prefix, which is the one that `.exponent()` returns. Lining up the cells only adds spaces, and none inside a number.
+
+The proofs take the claims of std and `big` as given. They cover the calls that return, so they don't limit time or memory. An exponent in the billions, given to `Number(…)` or `:fixed(n)`, can ask for gigabytes.
+
+These are only tested:
+- Which text counts as a decimal number, reading floats, and that `Measurement.parse`, `.parse_lopsided` and `.of_floats` pass each number on.
+- Which of the allowed exponents is chosen.
+- Which units take a prefix, and that they get one. The proofs treat a unit as plain text, so they don't show that `km` is safe and `km²` isn't.
+- That cells line up, that no number has a needless leading zero, and that two sides that round alike are written once.
+- That `"{rounded}"` is the same as `.to_text()`, and the wording of a `Problem`.
+
+Besides examples, the tests read each kind of output back, and compare it with a separate, slow model.
 
 Three assumptions are checked at run time, and would panic: that a power of ten isn't zero, that digits which were just checked can be read, and that no number has 2^56 digits.
