@@ -63,6 +63,24 @@ test "a power in words, or a dotted abbreviation, isn't taken for a product" {
   expect written("1500", "25", unit) == "(1.500 ± 0.025) × 10³ {unit}"
 }
 
+test "nor is one that's spelled some other way" {
+  unit = each(
+    "m (squared)",
+    "m Squared",
+    "m to the fourth",
+    "m (2)",
+    "m al cuadrado",
+    "s inverse",
+    "g force",
+    "N mi",
+    "A.U.",
+    "s.d.",
+    "m.P.H.",
+  )
+
+  expect written("1500", "25", unit) == "(1.500 ± 0.025) × 10³ {unit}"
+}
+
 test "a product that's spelled much like those still takes a prefix" {
   unit = each("N.m", "m.s-1", "N s", "m per second squared", "g/cu cm", "g.pc")
   expect written("1500", "25", unit) == "(1.500 ± 0.025) k{unit}"
