@@ -139,3 +139,68 @@ test "no unit takes a prefix under a power" {
   power = each("²", "³", "⁻¹", "2", "-1", "^2", "^(1/2)", "**2", " ²", " ^2", " 2", " -1", ".5")
   for unit in prefixable_units.words() { expect for_unit(3, unit + power) is none }
 }
+
+// What else may follow a metric unit in a product. The last three say how it was measured.
+const other_factors = "min h hr d a y yr ha t au Å M atm °C °F √Hz rms ac dc"
+
+table Times | sign: Str {
+  space     | " "
+  dot       | "."
+  middle    | "·"
+  star      | "*"
+}
+
+table Raised  | power: Str {
+  once        | ""
+  superscript | "⁻²"
+  caret       | "^2"
+  bare        | "-1"
+}
+
+data Factor { times: Times, is_metric: Bool, prefix: u8?, unit: u8, raised: Raised }
+
+fn pick(choices: Str, at: u8) -> Text {
+  words = choices.words().list()
+  words[Int(at) % words.size]
+}
+
+fn Factor.spelled(self) -> Text {
+  prefix = if @prefix is some(at) { pick(prefixes, at) } else { "" }
+  symbol = if @is_metric { prefix + pick(metric_units, @unit) } else { pick(other_factors, @unit) }
+  "{@times.sign}{symbol}{@raised.power}"
+}
+
+fn is_known(word: Str) -> Bool {
+  "{metric_units} {other_factors} per".words().has(word)
+    or prefixes.words().any(prefix => metric_units.words().any(unit => prefix + unit == word))
+}
+
+test "any product of units takes a prefix, whatever divides it" (first: u8, factors: List<Factor>) {
+  product = pick(metric_units, first) + factors.map(factor => factor.spelled()).join("")
+  unit = product + each("", "/s", " / day", " per second squared")
+  expect written("1500", "25", unit) == "(1.500 ± 0.025) k{unit}"
+}
+
+// No list could have every way to write a power or a unit's name, in every language. So a prefix is
+// right only if each word is known to be a unit.
+test "an unknown word could mean anything, so it keeps the exponent" (
+  first: u8,
+  factors: List<Factor>,
+  letters: List<u8>,
+) {
+  alphabet = "abcdefghijklmnopqrstuvwxyzABCDEFGHIJKLMNOPQRSTUVWXYZéß平方".char_list()
+  word = letters.map(at => "{alphabet[Int(at) % alphabet.size]}").join("")
+  if word.is_empty() or is_known(word) { return }
+
+  between = factors.map(factor => Factor { ..factor, times: :space }.spelled()).join("")
+  unit = pick(metric_units, first) + between + each(" {word}", " ({word})", ".{word}")
+  expect written("1500", "25", unit) == "(1.500 ± 0.025) × 10³ {unit}"
+}
+
+test "a dotted abbreviation keeps the exponent, even if its letters are units" {
+  for first in metric_units.words() {
+    for second in metric_units.words() {
+      for rest in ["", "/s", " s"] { expect for_unit(3, "{first}.{second}.{rest}") is none }
+    }
+  }
+}
