@@ -26,6 +26,7 @@ SPEC.md is a short brief. These are the places where it could be read another wa
 - In parentheses an uncertainty has no decimal point, so 12.3 ± 1.2 is `12.3(12)`.
 - An exponent goes by the largest of the rounded value and its uncertainties, and in a column by the largest row. An exact zero has no say.
 - An exponent of 0 isn't written.
-- A compound unit takes its prefix on the first symbol, as in `km/s`. It keeps an exponent if that symbol has a power, even in words (`m squared`), or begins an abbreviation with `.p.` for "per" (`m.p.h.`).
+- A compound unit takes its prefix on the first symbol, as in `km/s`. It keeps an exponent if that symbol has a power.
+- If a space or a dot follows that symbol, the unit takes a prefix only if each word before any `/` or `per` is a known unit, as in `kN m`, or is `rms`, `ac` or `dc`. So `m (squared)` and `g force` keep an exponent, and so does a dotted abbreviation such as `s.d.`.
 - Plain text uses the ASCII hyphen for minus. HTML uses U+2212, and no-break spaces.
 - With `:ascii`, micro is `u`. The unit is always written as it was given.

@@ -1,5 +1,7 @@
 // Metric prefixes, and the units that can take one.
 
+import unicode
+
 // Returns the prefix for 10^`exponent`, or none if there isn't one or `unit` can't take it.
 pub fn for_unit(exponent: Int, unit: Str) -> Str? {
   claim if result is some(prefix) { stands_for(prefix, exponent) }
@@ -48,6 +50,12 @@ const prefixable_units = """
   L l eV Da bar Torr cal Wh Ah VA pc Jy Ci B bit
   """
 
+// What else may follow one of those in a product, with no sign between them.
+const other_factors = "min h hr d a y yr ha t au Å M atm °C °F √Hz rms ac dc"
+
+// The prefixes that a later factor may have. Micro is here as U+00B5, U+03BC and u.
+const all_prefixes = "q r y z a f p n \u{b5} \u{3bc} u m c d da h k M G T P E Z Y R Q"
+
 // A prefix binds to the first symbol before any power does, so km² is 10⁶ m² and not 10³ m². It's
 // safe only if that symbol stands alone, or is multiplied or divided by another.
 fn takes_prefix(unit: Str) -> Bool {
@@ -57,14 +65,45 @@ fn takes_prefix(unit: Str) -> Bool {
 }
 
 fn starts_another_factor(rest: Str) -> Bool {
-  // These only look like products: "m squared", "m sq.", "m cubed" and "m.p.h.".
-  if [" sq", " cu", ".p."].any(start => rest.starts_with(start)) { return false }
+  if rest.starts_with(" per ") { return true }
+  for sign in ["/", " / ", "·", "⋅", "*"] {
+    // This turns away the power in "m**2".
+    if rest.strip_prefix(sign) is some(factor) {
+      return factor.starts_with("(") or starts_with_symbol(factor)
+    }
+  }
 
-  ["/", " / ", " ", "·", "⋅", "*", "."].any(separator => {
-    factor = rest.strip_prefix(separator) else return false
+  // A space or a dot may only look like a product, as in "m to the fourth" and "A.U.".
+  (rest.starts_with(" ") or rest.starts_with(".")) and is_product_of_units(rest[1..])
+}
 
-    // This turns away the powers in "m**2", "m ^2" and "m ²".
-    factor.chars.first() is some(c)
-      and c is 'a'..='z' | 'A'..='Z' | '(' | '°' | '√' | 'µ' | 'Α'..='ω'
-  })
+// Any word could be a power, so each has to be a known unit, up to where a divisor begins.
+fn is_product_of_units(text: Str) -> Bool {
+  product = text.cut('/').0.cut_text(" per ").0
+  is_abbreviation = product.words().any(word => word.ends_with("."))
+  not is_abbreviation
+    and starts_with_symbol(product.trim_prefix("("))
+    and symbols_in(product).all(is_unit)
+}
+
+// Returns "kg" and "m" for "(kg m²)".
+fn symbols_in(text: Str) -> List<Text> {
+  var spaced = ""
+  for c in text.chars {
+    spaced.push_char(if is_in_symbol(c) { c } else { ' ' })
+  }
+
+  spaced.words().map(word => "{word}")
+}
+
+fn starts_with_symbol(text: Str) -> Bool { text.chars.first() is some(c) and is_in_symbol(c) }
+
+fn is_in_symbol(c: Char) -> Bool { unicode.is_letter(c) or c is '°' | '√' }
+
+fn is_unit(word: Str) -> Bool {
+  prefixable_units.words().has(word)
+    or other_factors.words().has(word)
+    or all_prefixes.words().any(prefix => {
+      word.strip_prefix(prefix) is some(unit) and prefixable_units.words().has(unit)
+    })
 }

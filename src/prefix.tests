@@ -141,7 +141,7 @@ test "no unit takes a prefix under a power" {
 }
 
 // What else may follow a metric unit in a product. The last three say how it was measured.
-const other_factors = "min h hr d a y yr ha t au Å M atm °C °F √Hz rms ac dc"
+const other_symbols = "min h hr d a y yr ha t au Å M atm °C °F √Hz rms ac dc"
 
 table Times | sign: Str {
   space     | " "
@@ -166,12 +166,12 @@ fn pick(choices: Str, at: u8) -> Text {
 
 fn Factor.spelled(self) -> Text {
   prefix = if @prefix is some(at) { pick(prefixes, at) } else { "" }
-  symbol = if @is_metric { prefix + pick(metric_units, @unit) } else { pick(other_factors, @unit) }
+  symbol = if @is_metric { prefix + pick(metric_units, @unit) } else { pick(other_symbols, @unit) }
   "{@times.sign}{symbol}{@raised.power}"
 }
 
 fn is_known(word: Str) -> Bool {
-  "{metric_units} {other_factors} per".words().has(word)
+  "{metric_units} {other_symbols} per".words().has(word)
     or prefixes.words().any(prefix => metric_units.words().any(unit => prefix + unit == word))
 }
 
