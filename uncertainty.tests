@@ -16,6 +16,15 @@ test "the largest and smallest exponents work" {
   expect smallest.to_text(Style { symbols: :ascii }) == "(1.23450 +/- 0.00010)e-2147483644"
 }
 
+test "an exact value may have the largest exponent too" {
+  exact = Measurement(Number(15, 0x7fff_ffff), Number(0)).round()
+  expect exact.to_text(Style { symbols: :ascii }) == "(1.5 +/- 0.0)e2147483648"
+}
+
+test "the smallest value is simply zero beside its uncertainty" {
+  expect Measurement(Number(15, -0x8000_0000), Number(1)).round().to_text() == "0.0 ± 1.0"
+}
+
 test "the most digits that a policy can ask for" {
   rounded = Measurement.parse("1", "0.5").round(Policy { digits: :significant(255) })
   expect rounded.to_text() == "1.{"0".repeat(255)} ± 0.5{"0".repeat(254)}"
