@@ -1,3 +1,7 @@
+fn counts(rounded: Rounded) -> Text {
+  "{rounded.value} {rounded.plus} {rounded.minus} e{rounded.place}"
+}
+
 test "the longest numbers that are read by default are written in full" {
   nines = "9".repeat(5000)
   widest = Measurement.parse_lopsided(nines, nines, "1e-5000").round()
@@ -23,6 +27,21 @@ test "an exact value may have the largest exponent too" {
 
 test "the smallest value is simply zero beside its uncertainty" {
   expect Measurement(Number(15, -0x8000_0000), Number(1)).round().to_text() == "0.0 ± 1.0"
+}
+
+// These are all the ways that a number can be far from the last place and add no digits.
+test "a short answer is quick, whatever the exponents" (digits: i16, place: i32, elsewhere: i32) {
+  policy = Policy { ties: each(Ties.all), rounds_uncertainty_up: each(false, true) }
+  value = Number(digits, place)
+  side = Number(25, place)
+  zero = Number(0, elsewhere)
+  expect counts(Measurement(value, zero).round(policy)) == "{digits} 0 0 e{place}"
+  expect counts(Measurement(zero, side).round(policy)) == "0 25 25 e{place}"
+  expect counts(Measurement.lopsided(value, side, zero).round(policy)) == "{digits} 25 0 e{place}"
+  expect counts(Measurement.lopsided(value, zero, side).round(policy)) == "{digits} 0 25 e{place}"
+  if Int(place) - elsewhere >= 5 {
+    expect counts(Measurement(Number(digits, elsewhere), side).round(policy)) == "0 25 25 e{place}"
+  }
 }
 
 test "the most digits that a policy can ask for" {
