@@ -80,7 +80,7 @@ These are proved for every input.
 - An exponent that's chosen for you never calls for zeros that weren't measured. An engineering exponent is a multiple of three, a fixed one is obeyed, and there's no prefix unless you ask for one.
 - A column's rows, cells and heading all use one exponent or prefix, which is the one that `.exponent()` returns. Lining up the cells only adds spaces, and none inside a number.
 
-The proofs take the claims of std and `big` as given. They cover the calls that return, so they don't limit time or memory. An exponent in the billions, given to `Number(…)` or `:fixed(n)`, can ask for gigabytes.
+The proofs take the claims of std and `big` as given. They cover the calls that return, so they don't limit time or memory. The output has a digit for each place, so it can run to gigabytes if you use `Number(…)` to put a value billions of places above its uncertainty, or choose a `:fixed(n)` that far away.
 
 These are only tested:
 - Which text counts as a decimal number, reading floats, and that `Measurement.parse`, `.parse_lopsided` and `.of_floats` pass each number on.

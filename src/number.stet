@@ -39,8 +39,8 @@ pub type Power = Int where -(1 << 60) <= it <= 1 << 60
 // The number `coefficient` × 10^`exponent`. It keeps its trailing zeros, so 1.50 isn't `==` 1.5.
 pub data Number { coefficient: big.Integer, exponent: i32 }
 
-// Returns `coefficient` × 10^`exponent`, so `Number(150, -2)` is 1.50. The output grows with the
-// distance between a value's exponent and its uncertainty's, so read outside input with `parse`.
+// Returns `coefficient` × 10^`exponent`, so `Number(150, -2)` is 1.50. The output has a digit for
+// each place from a value down to its uncertainty, so read outside input with `parse`.
 pub fn Number.new(coefficient: Int, exponent: i32 = 0) -> Number {
   Number { coefficient: big.Integer.from_int(coefficient), exponent }
 }
@@ -96,12 +96,18 @@ internal fn digit_count(whole: big.Integer) -> Size {
 internal fn Number.count_at(self, place: Place, mode: Round) -> big.Integer {
   claim result.value() == exact.units(self, place, mode)
 
+  // The exponent may be billions of places away, so no power of ten is made that isn't needed.
+  if @coefficient.is_zero() { return @coefficient }
   if place <= @exponent { return @coefficient.mul(ten_to(@exponent - place)) }
-  divisor = ten_to(place - @exponent)
-  count = @coefficient.div_rounded(divisor, mode) else panic("a power of ten isn't 0")
+
+  // A number that's under a tenth of a unit rounds the same way, however far under it is.
+  dropped = min(place - @exponent, digit_count(@coefficient) + 1)
+  count = @coefficient.div_rounded(ten_to(dropped), mode) else panic("a power of ten isn't 0")
 
   // `big` claims that its quotient is rounded correctly, and only one number is.
-  proof exact.rounding_is_unique(count.value(), @coefficient.value(), divisor.value(), mode)
+  spec unit = exact.unit_size(self, place)
+  proof exact.power_grows(dropped, place - @exponent)
+  proof exact.rounding_is_unique(count.value(), @coefficient.value(), unit, mode)
   count
 }
 
