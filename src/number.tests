@@ -7,6 +7,12 @@ test "text is read exactly, with its trailing zeros" {
   expect Number.parse("-0.0") == Number(0, -1)
 }
 
+test "any whitespace is ignored around a number, and refused inside one" {
+  space = each(" ", "\t", "\u{b}", "\u{a0}", "\u{2009}", "\u{202f}", "\u{3000}")
+  expect Number.parse("{space}-1.50{space}") == Number(-150, -2)
+  expect Number.parse("1{space}000") fails :not_a_number(_)
+}
+
 test "a number may have more digits than an Int or a float" {
   number = Number.parse("3.14159265358979323846264338327950288")
   expect "{number.coefficient}" == "314159265358979323846264338327950288"
