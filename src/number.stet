@@ -2,6 +2,7 @@
 
 import big
 import decimal
+import unicode
 import ./exact
 
 // Why an input was refused.
@@ -48,7 +49,7 @@ pub fn Number.new(coefficient: Int, exponent: i32 = 0) -> Number {
 // Reads text such as "-12.50", ".5" or "6.674e-11". Whitespace around it is ignored.
 pub fn Number.parse(text: Str, max_digits: MaxDigits = default_max_digits) -> Number fails Problem {
   // Only the limit refuses a decimal number, and one that's read keeps its sign and every digit.
-  claim if decimal.split(text.trim()) is some(parts) {
+  claim if decimal.split(unicode.trim(text)) is some(parts) {
     last = parts.exponent - parts.fraction.size
     fails == (max(parts.whole.size + parts.exponent, 0) - min(last, 0) > max_digits)
       and if succeeds {
@@ -60,7 +61,7 @@ pub fn Number.parse(text: Str, max_digits: MaxDigits = default_max_digits) -> Nu
     fails
   }
 
-  written = decimal.split(text.trim()) else fail :not_a_number(text)
+  written = decimal.split(unicode.trim(text)) else fail :not_a_number(text)
   digits = written.digits()
   exponent = written.scale()
 
