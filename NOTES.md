@@ -6,7 +6,8 @@ SPEC.md is a short brief. These are the places where it could be read another wa
 - **Which side of a lopsided uncertainty sets the decimal place?** The smaller nonzero one, so that neither side vanishes or is inflated. The larger side may then show more digits than the policy asks for, as in `10.000 +5.000/-0.003`.
 - **Is engineering notation a third notation, or a choice of exponent?** A choice of exponent, which goes with both the plus-minus and the parenthesized form.
 - **May engineering notation pad with zeros that aren't significant?** No. 470 ± 50 at one digit is `(0.47 ± 0.05) × 10³`, though its first digit is then after the point.
-- **May a prefix stand alone?** With `:prefix` and no unit it does, as in `(47.12 ± 0.12) k`. But a reader could take `(12.3 ± 1.2) m` for meters, and `T` for teslas, which strains rule 5. An exponent in its place would be safer.
+- **May a prefix stand alone?** With `:prefix` and no unit it does, as in `(47.12 ± 0.12) k`. That suits a count, or a caller who adds the unit later. But 0.0123 ± 0.0012 with no unit is then `(12.3 ± 1.2) m`, exactly as 12.3 ± 1.2 meters is, which strains rule 5. An exponent in its place would be safer.
+- **How many zeros should an exact zero have in a column?** It keeps its place, like any other row. So beside 1.989e30, a `0` has 30 zeros after the point, and widens every cell. Beside 4e-9, a `0.00` is just `0`. Always writing `0 ± 0` would be tidier, but would drop the zeros that it was given with.
 - **How long may a number be?** The brief gives no limit, but the 12 characters of `1e2000000000` could ask for gigabytes of output. So reading text has a `max_digits` option, which is 5,000 unless the caller raises it.
 
 ## Rules that must always hold

@@ -38,7 +38,7 @@ demo/main.stet is a longer example.
 | Share an exponent | `Column(measurements, policy, style)`, and then `.texts()` or `.htmls()` for each row in full |
 | Put that exponent in a table's heading | `.text_heading()` and `.text_cells()`, or `.html_heading()` and `.html_cells()` |
 
-Making a number or a measurement fails with a `Problem` for text that isn't a decimal number, a float that isn't finite, or a negative uncertainty. It also fails for text that would have more than 5,000 digits without its exponent, unless you pass a larger `max_digits` to `Number.parse`. Rounding and writing can't fail.
+Making a number or a measurement fails with a `Problem` for text that isn't a decimal number, a float that isn't finite, or a negative uncertainty. It also fails for text that would have more than 5,000 digits when written out in full, such as `1e5000`, unless you pass a larger `max_digits` to `Number.parse`. Rounding and writing can't fail.
 
 ## Options
 The first choice in each row is the default.
@@ -57,14 +57,14 @@ The first choice in each row is the default.
 | `symbols` | `:unicode`, or `:ascii` for `(1.234 +/- 0.056)e-6`. HTML ignores it. |
 
 - `:automatic` uses an exponent only below 0.0001, or where a number would otherwise end in zeros that weren't measured. So 12345 ± 678 is `(1.235 ± 0.068) × 10⁴`. Use `:fixed(0)` if you'd rather have `12350 ± 680`.
-- `:prefix` falls back on an engineering exponent beyond quecto and quetta, and for a unit that a prefix could distort, such as `m²`, `kg` or `in`. src/prefix.stet lists the units that take one.
+- `:prefix` falls back on an engineering exponent beyond quecto and quetta, and for a unit that a prefix could distort, such as `m²`, `kg` or `in`. src/prefix.stet lists the units that take one. It goes by spelling, so `g` is always grams and `m` is always meters. If you mean gravities or miles, use `:engineering`.
 - The smaller nonzero side of a lopsided uncertainty sets the decimal place.
 
 ## What's proved, and what's tested
 These are proved for every input.
 
 **Reading**
-- `Number.parse` keeps the sign, the exponent and every digit that std's `decimal.split` finds in your text. It refuses only text that isn't a decimal number, or that's longer than `max_digits`.
+- `Number.parse` keeps the sign, the exponent and every digit that std's `decimal.split` finds in your text. It refuses only text that isn't a decimal number, or that would have more than `max_digits` digits in full.
 - `Measurement(…)` and `.lopsided` keep your numbers as they are, and refuse only a negative uncertainty.
 
 **Rounding,** alone or in a column
@@ -77,7 +77,7 @@ These are proved for every input.
 **Writing,** as Unicode, ASCII or HTML
 - The output has the rounded numbers in the notation that you chose, with their signs and trailing zeros, and they end at the same place. Then comes your unit, which is escaped in HTML. src/layout.stet gives each form.
 - The exponent that's written, or that the prefix stands for, is the one that those digits were made for.
-- An exponent that's chosen for you never calls for zeros that weren't measured. An engineering exponent is a multiple of three, a fixed one is obeyed, and there's no prefix unless you ask for one.
+- An exponent that's chosen for you never calls for zeros that weren't measured. The exception is an exact zero, which may gain or lose zeros under its column's exponent. An engineering exponent is a multiple of three, a fixed one is obeyed, and there's no prefix unless you ask for one.
 - A column's rows, cells and heading all use one exponent or prefix, which is the one that `.exponent()` returns. Lining up the cells only adds spaces, and none inside a number.
 
 The proofs take the claims of std and `big` as given. They cover the calls that return, so they don't limit time or memory. The output has a digit for each place, so it can run to gigabytes if you use `Number(…)` to put a value billions of places above its uncertainty, or choose a `:fixed(n)` that far away.
