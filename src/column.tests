@@ -17,6 +17,12 @@ test "rows share a prefix" {
   expect column.htmls()[1].text() == "(4.70&nbsp;±&nbsp;0.12)&nbsp;kΩ"
 }
 
+test "rows with no unit share an exponent in place of a prefix" {
+  column = column_of([("0.0123", "0.0012"), ("0.00456", "0.00011")], Style { exponent: :prefix })
+  expect column.text_heading() == "10⁻³"
+  expect column.text_cells() == ["12.3  ± 1.2 ", " 4.56 ± 0.11"]
+}
+
 test "HTML rows and cells follow the style's notation" {
   column = column_of([("330", "3.3"), ("4700", "120")], Style { notation: :parenthesized })
   expect column.htmls()[0].text() == "0.3300(33)&nbsp;×&nbsp;10<sup>3</sup>"

@@ -10,7 +10,21 @@ test "a prefix stands in for the engineering exponent" {
   expect written("0.0000123", "0.0000012", "s") == "(12.3 ± 1.2) µs"
   expect written("0.0000123", "0.0000012", "s", :ascii) == "(12.3 +/- 1.2) us"
   expect written("12.3", "1.2", "V") == "(12.3 ± 1.2) V"
-  expect written("47123", "120", "") == "(47.12 ± 0.12) k"
+}
+
+test "with no unit there's an exponent, since a lone m would read as meters" {
+  ratio = Measurement.parse("0.0123", "0.0012").round()
+  style = Style { exponent: :prefix }
+  expect ratio.to_text(style) == "(12.3 ± 1.2) × 10⁻³"
+  expect ratio.to_text(Style { ..style, symbols: :ascii }) == "(12.3 +/- 1.2)e-3"
+  expect ratio.to_html(style).text() == "(12.3&nbsp;±&nbsp;1.2)&nbsp;×&nbsp;10<sup>−3</sup>"
+  expect ratio.to_text(Style { ..style, unit: "m" }) == "(12.3 ± 1.2) mm"
+}
+
+test "a count doesn't get a lone k either" {
+  expect written("47123", "120", "") == "(47.12 ± 0.12) × 10³"
+  count = Measurement.parse("47120", "120").round()
+  expect count.to_text(Style { exponent: :prefix, notation: :parenthesized }) == "47.12(12) × 10³"
 }
 
 test "a carry can reach the next prefix" {
