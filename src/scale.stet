@@ -8,6 +8,8 @@ import ./style { Exponent, Notation, Style }
 // The figures count in 10^`exponent` of `unit`. If there's a `prefix`, it stands for that power.
 pub type Scale { pub readonly exponent: Power, pub readonly prefix: Text, pub readonly unit: Text }
   claim @prefix.is_empty() or prefix.stands_for(@prefix, @exponent)
+  // By itself, a prefix would be read as a unit, as m is for meters.
+  claim @prefix.is_empty() or not @unit.is_empty()
 
 // The decimal places that some figures cover: where the largest begins, and where the least precise
 // ends.

@@ -2,7 +2,7 @@
 // with the package, and count everything in an i128.
 
 import markup
-import uncertainty { Column, Exponent, Measurement, Notation, Number, Policy, Style, Ties }
+import uncertainty { Column, Exponent, Measurement, Notation, Number, Policy, Style, Symbols, Ties }
 
 // Numbers are counted in units of this place, which is finer than any that can be printed here.
 const finest_place = -14
@@ -288,12 +288,34 @@ fn point_at(cell: Str) -> Int {
 
 fn squeezed(cell: Str) -> Text { cell.words().list().join(" ") }
 
+// Returns all that can be written of the measurements, in a column and singly.
+fn every_output(measurements: [Measurement], policy: Policy, style: Style) -> List<Text> {
+  column = Column(measurements, policy, style)
+  texts = [column.text_heading()] + column.texts() + column.text_cells()
+  htmls = [column.html_heading()] + column.htmls() + column.html_cells()
+  texts
+    + htmls.map(html => html.into_text())
+    + column.rows.map(row => row.to_text(style))
+    + column.rows.map(row => row.to_html(style).into_text())
+}
+
 test "what's printed reads back as the model's answer" (sample: Sample, choices: Choices) {
   check_single(sample, choices)
 }
 
 test "so does each row of a column, with one exponent" (samples: List<Sample>, choices: Choices) {
   check_column(samples, choices)
+}
+
+test "with no unit, asking for a prefix writes what an engineering exponent does" (
+  samples: List<Sample>,
+  choices: Choices,
+) {
+  prefix = Style { notation: choices.notation, exponent: :prefix, symbols: each(Symbols.all) }
+  engineering = Style { ..prefix, exponent: :engineering }
+  measurements = samples.map(sample => sample.measurement())
+  expect every_output(measurements, choices.policy(), prefix)
+    == every_output(measurements, choices.policy(), engineering)
 }
 
 // A random column seldom has only small rows, so it would miss a prefix such as micro.
