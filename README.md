@@ -57,7 +57,7 @@ The first choice in each row is the default.
 | `symbols` | `:unicode`, or `:ascii` for `(1.234 +/- 0.056)e-6`. HTML ignores it. |
 
 - `:automatic` uses an exponent only below 0.0001, or where a number would otherwise end in zeros that weren't measured. So 12345 ± 678 is `(1.235 ± 0.068) × 10⁴`. Use `:fixed(0)` if you'd rather have `12350 ± 680`.
-- `:prefix` falls back on an engineering exponent beyond quecto and quetta, and for a unit that a prefix could distort, such as `m²`, `kg` or `in`. src/prefix.stet lists the units that take one. It goes by spelling, so `g` is always grams and `m` is always meters. If you mean gravities or miles, use `:engineering`.
+- `:prefix` falls back on an engineering exponent if there's no unit, beyond quecto and quetta, and for a unit that a prefix could distort, such as `m²`, `kg` or `in`. src/prefix.stet lists the units that take one. It goes by spelling, so `g` is always grams and `m` is always meters. If you mean gravities or miles, use `:engineering`.
 - The smaller nonzero side of a lopsided uncertainty sets the decimal place.
 
 ## What's proved, and what's tested
@@ -78,13 +78,14 @@ These are proved for every input.
 - The output has the rounded numbers in the notation that you chose, with their signs and trailing zeros, and they end at the same place. Then comes your unit, which is escaped in HTML. src/layout.stet gives each form.
 - The exponent that's written, or that the prefix stands for, is the one that those digits were made for.
 - An exponent that's chosen for you never calls for zeros that weren't measured. The exception is an exact zero, which may gain or lose zeros under its column's exponent. An engineering exponent is a multiple of three, a fixed one is obeyed, and there's no prefix unless you ask for one.
+- A prefix is never written without a unit.
 - A column's rows, cells and heading all use one exponent or prefix, which is the one that `.exponent()` returns. Lining up the cells only adds spaces, and none inside a number.
 
 The proofs take the claims of std and `big` as given. They cover the calls that return, so they don't limit time or memory. The output has a digit for each place, so it can run to gigabytes if you use `Number(…)` to put a value billions of places above its uncertainty, or choose a `:fixed(n)` that far away.
 
 These are only tested:
 - Which text counts as a decimal number, reading floats, and that `Measurement.parse`, `.parse_lopsided` and `.of_floats` pass each number on.
-- Which of the allowed exponents is chosen.
+- Which of the allowed exponents is chosen, and that with no unit `:prefix` chooses the same one as `:engineering`.
 - Which units take a prefix, and that they get one. The proofs treat a unit as plain text, so they don't show that `km` is safe and `km²` isn't.
 - That cells line up, that no number has a needless leading zero, and that two sides that round alike are written once.
 - That `"{rounded}"` is the same as `.to_text()`, and the wording of a `Problem`.

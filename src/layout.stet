@@ -34,11 +34,7 @@ pub spec fn quantity(numbers: [u8], scale: Scale, notation: Notation, medium: Me
     times(scale.exponent, medium)
   }
 
-  unit = if scale.prefix.size + scale.unit.size == 0 {
-    ""
-  } else {
-    space(medium) + prefixed_unit(scale, medium)
-  }
+  unit = if scale.unit.size == 0 { "" } else { space(medium) + prefixed_unit(scale, medium) }
 
   // Without the parentheses, what follows would seem to apply only to the uncertainty.
   is_grouped = notation is :plus_minus and (scale.exponent != 0 or scale.unit.size > 0)

@@ -4,7 +4,7 @@ import unicode
 
 // Returns the prefix for 10^`exponent`, or none if there isn't one or `unit` can't take it.
 pub fn for_unit(exponent: Int, unit: Str) -> Str? {
-  claim if result is some(prefix) { stands_for(prefix, exponent) }
+  claim if result is some(prefix) { stands_for(prefix, exponent) and not unit.is_empty() }
 
   if takes_prefix(unit) { symbol(exponent) } else { none }
 }
@@ -59,7 +59,7 @@ const all_prefixes = "q r y z a f p n \u{b5} \u{3bc} u m c d da h k M G T P E Z 
 // A prefix binds to the first symbol before any power does, so km² is 10⁶ m² and not 10³ m². It's
 // safe only if that symbol stands alone, or is multiplied or divided by another.
 fn takes_prefix(unit: Str) -> Bool {
-  unit.is_empty() or prefixable_units.words().any(first => {
+  prefixable_units.words().any(first => {
     unit.strip_prefix(first) is some(rest) and (rest.is_empty() or starts_another_factor(rest))
   })
 }

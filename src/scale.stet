@@ -50,8 +50,8 @@ fn Scale.for_extent(extent: Extent?, style: Style) -> Scale {
 // Whether a power of ten has to be written out.
 pub fn Scale.has_power(self) -> Bool { @exponent != 0 and @prefix.is_empty() }
 
-// Whether there's a unit or a prefix to write.
-pub fn Scale.has_unit(self) -> Bool { not (@prefix.is_empty() and @unit.is_empty()) }
+// Whether there's a unit to write, with any prefix.
+pub fn Scale.has_unit(self) -> Bool { not @unit.is_empty() }
 
 // Whether the figures go in parentheses, so that what follows plainly applies to both numbers.
 pub fn Scale.needs_grouping(self, notation: Notation) -> Bool {

@@ -8,7 +8,7 @@ pub type Notation = plus_minus | parenthesized
 // - `automatic`: none, unless the number is below 0.0001 or would need padding. Then `scientific`.
 // - `scientific`: the one that leaves a single digit before the point.
 // - `engineering`: a multiple of three.
-// - `prefix`: the same, written as a metric prefix if there is one and the unit can take it.
+// - `prefix`: the same, written as a metric prefix if there is one, and a unit that can take it.
 // - `fixed(n)`: 10^n, so `fixed(0)` never has an exponent. Only this choice pads with zeros that
 //   aren't significant, as in 12350 ± 680.
 pub type Exponent = automatic | scientific | engineering | prefix | fixed(i32)
