@@ -14,8 +14,8 @@ None.
 8. An exponent or a prefix never adds zeros to an exact zero.
 
 ## Other rules
-- A value with no uncertainty keeps the digits that it was given with, as in `1.50 ± 0.00`.
 - An exact zero is one whose value and both sides were given as zero. Under any exponent but 0, it's a bare `0 ± 0` or `0(0)`, however many decimals it was given with, and in text cells the `0` is in the ones place. Where the exponent is 0, it keeps its decimals, as in `0.00 ± 0.00`.
+- Any other value with no uncertainty keeps the digits that it was given with, as in `1.50 ± 0.00`.
 - The smaller nonzero side of a lopsided uncertainty sets the decimal place, so the larger may show more digits than the policy asks for, as in `10.000 +5.000/-0.003`.
 - A side that's zero is written as zero, as in `25.000 +0.021/-0.000`. Two sides that round alike are written once, with ±.
 - A value that rounds to zero has no minus sign.

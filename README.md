@@ -58,6 +58,7 @@ The first choice in each row is the default.
 
 - `:automatic` uses an exponent only below 0.0001, or where a number would otherwise end in zeros that weren't measured. So 12345 ± 678 is `(1.235 ± 0.068) × 10⁴`. Use `:fixed(0)` if you'd rather have `12350 ± 680`.
 - `:prefix` falls back on an engineering exponent if there's no unit, beyond quecto and quetta, and for a unit that a prefix could distort, such as `m²`, `kg` or `in`. src/prefix.stet lists the units that take one. It goes by spelling, so `g` is always grams and `m` is always meters. If you mean gravities or miles, use `:engineering`.
+- An exact zero, whose value and uncertainty were all given as zero, is a bare `0 ± 0` or `0(0)` under an exponent or a prefix, as in `(0 ± 0) × 10³⁰ kg`. With neither, it keeps its decimals, as in `0.00 ± 0.00`.
 - The smaller nonzero side of a lopsided uncertainty sets the decimal place.
 
 ## What's proved, and what's tested
@@ -76,8 +77,9 @@ These are proved for every input.
 
 **Writing,** as Unicode, ASCII or HTML
 - The output has the rounded numbers in the notation that you chose, with their signs and trailing zeros, and they end at the same place. Then comes your unit, which is escaped in HTML. src/layout.stet gives each form.
+- The one exception is an exact zero under an exponent other than 0, written out or as a prefix. Its value and its uncertainty are each just `0`.
 - The exponent that's written, or that the prefix stands for, is the one that those digits were made for.
-- An exponent that's chosen for you never calls for zeros that weren't measured. The exception is an exact zero, which may gain or lose zeros under its column's exponent. An engineering exponent is a multiple of three, a fixed one is obeyed, and there's no prefix unless you ask for one.
+- An exponent that's chosen for you never calls for zeros that weren't measured. An engineering exponent is a multiple of three, a fixed one is obeyed, and there's no prefix unless you ask for one.
 - A prefix is never written without a unit.
 - A column's rows, cells and heading all use one exponent or prefix, which is the one that `.exponent()` returns. Lining up the cells only adds spaces, and none inside a number.
 

@@ -44,6 +44,13 @@ test "a short answer is quick, whatever the exponents" (digits: i16, place: i32,
   }
 }
 
+test "an exact zero is short, however far it is from its exponent" (place: i32, exponent: i32) {
+  if exponent == 0 { return }
+  zero = Measurement(Number(0, place), Number(0)).round()
+  expect zero.to_text(Style { exponent: :fixed(exponent), symbols: :ascii })
+    == "(0 +/- 0)e{exponent}"
+}
+
 test "the most digits that a policy can ask for" {
   rounded = Measurement.parse("1", "0.5").round(Policy { digits: :significant(255) })
   expect rounded.to_text() == "1.{"0".repeat(255)} ± 0.5{"0".repeat(254)}"

@@ -40,6 +40,23 @@ test "an exact zero has no say in the exponent" {
   expect column.texts() == ["(0 ± 0) × 10⁻⁹", "(4.00 ± 0.10) × 10⁻⁹"]
 }
 
+test "an exact zero doesn't widen the cells" {
+  column =
+    column_of([("1.989e30", "2e26"), ("0", "0")], Style { exponent: :scientific, unit: "kg" })
+  expect column.texts() == ["(1.98900 ± 0.00020) × 10³⁰ kg", "(0 ± 0) × 10³⁰ kg"]
+  expect column.text_cells() == ["1.98900 ± 0.00020", "0       ± 0      "]
+  expect column.html_cells()[1].text() == "0&nbsp;±&nbsp;0"
+}
+
+test "an exact zero is bare under a prefix too" {
+  style = Style { exponent: :prefix, unit: "m", notation: :parenthesized }
+  expect column_of([("4712.6", "47"), ("0.00", "0")], style).texts() == ["4.713(47) km", "0(0) km"]
+}
+
+test "an exact zero keeps its decimals in a column with no exponent" {
+  expect column_of([("12.34", "0.12"), ("0.00", "0")]).texts() == ["12.34 ± 0.12", "0.00 ± 0.00"]
+}
+
 test "a column may be empty" {
   expect column_of([]).exponent() == 0 and column_of([]).texts().is_empty()
   expect column_of([]).text_cells().is_empty()

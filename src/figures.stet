@@ -17,7 +17,8 @@ pub fn Figures.new(rounded: Rounded, exponent: Power, notation: Notation) -> Fig
   claim result.spell(rounded, exponent, notation)
   claim result.are_numerals()
 
-  place = rounded.place - exponent
+  // Moving an exact zero's point would only make zeros that nobody measured.
+  place = if rounded.is_zero() and exponent != 0 { 0 } else { rounded.place - exponent }
 
   // In parentheses the uncertainty has no point. It still gets any zeros that pad the value, so
   // that their last digits line up, as in 12350(680).
@@ -35,8 +36,13 @@ pub fn Figures.new(rounded: Rounded, exponent: Power, notation: Notation) -> Fig
   }
 }
 
-// Whether these figures, times 10^`exponent`, are the rounded numbers down to their last place.
+// Whether these figures, times 10^`exponent`, are the rounded numbers down to their last place. An
+// exact zero is a bare 0 under any exponent but 0.
 pub spec fn Figures.spell(self, rounded: Rounded, exponent: Int, notation: Notation) -> Bool {
+  if rounded.is_exact_zero() and exponent != 0 {
+    return not @is_negative and @value == "0" and @margin is :symmetric(both) and both == "0"
+  }
+
   place = rounded.place - exponent
 
   // The uncertainty ends where the value does.

@@ -46,6 +46,16 @@ pub fn Rounded.to_html(self, style: Style = Style {}) -> Html {
   html.quantity(self, Scale(self, style), style.notation)
 }
 
+// Whether the value and both sides are zero.
+internal fn Rounded.is_zero(self) -> Bool {
+  @value.is_zero() and @plus.is_zero() and @minus.is_zero()
+}
+
+// The same, for claims.
+internal spec fn Rounded.is_exact_zero(self) -> Bool {
+  @value.value() == 0 and @plus.value() == 0 and @minus.value() == 0
+}
+
 // Each count is rounded from the caller's own number, since rounding in stages can be off by one.
 internal fn Rounded.new(measurement: Measurement, policy: Policy) -> Rounded {
   claim result.is_rounding_of(measurement, policy)

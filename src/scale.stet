@@ -31,7 +31,7 @@ pub fn Scale.shared_by(rows: [Rounded], style: Style) -> Scale {
   var shared: Extent? = none
   for at, row in rows {
     invariant every done in rows[..at] {
-      is_exact_zero(done) or (shared is some(covered) and done.place <= covered.last)
+      done.is_exact_zero() or (shared is some(covered) and done.place <= covered.last)
     }
 
     extent = extent_of(row) else continue
@@ -61,7 +61,7 @@ pub fn Scale.needs_grouping(self, notation: Notation) -> Bool {
 // Returns none for an exact zero, which has no size to go by. It goes by the rounded numbers, since
 // 999.96 may have become 1000.0.
 fn extent_of(rounded: Rounded) -> Extent? {
-  if rounded.value.is_zero() and rounded.plus.is_zero() and rounded.minus.is_zero() { return none }
+  if rounded.is_zero() { return none }
   longest = max(
     number.digit_count(rounded.value),
     max(number.digit_count(rounded.plus), number.digit_count(rounded.minus)),
@@ -112,9 +112,5 @@ pub spec fn obeys(exponent: Int, choice: Exponent) -> Bool {
 // With this exponent, the last significant digit is in the ones place or after the point. An exact
 // zero is never padded.
 pub spec fn needs_no_padding(rounded: Rounded, exponent: Int) -> Bool {
-  is_exact_zero(rounded) or rounded.place <= exponent
-}
-
-spec fn is_exact_zero(rounded: Rounded) -> Bool {
-  rounded.value.value() == 0 and rounded.plus.value() == 0 and rounded.minus.value() == 0
+  rounded.is_exact_zero() or rounded.place <= exponent
 }

@@ -50,3 +50,22 @@ test "an exact zero needs no exponent" {
   expect written("0.00", "0", each(:automatic, :scientific, :engineering)) == "0.00 ± 0.00"
   expect written("0e5", "0", each(:automatic, :scientific, :engineering)) == "0 ± 0"
 }
+
+test "an exact zero is bare under any fixed exponent but 0" {
+  expect written("0.0", "0", :fixed(3)) == "(0 ± 0) × 10³"
+  expect written("0.00000", "0", :fixed(-3)) == "(0 ± 0) × 10⁻³"
+  expect written("-0.0", "0.000", :fixed(3)) == "(0 ± 0) × 10³"
+  expect written("0.00", "0", :fixed(0)) == "0.00 ± 0.00"
+}
+
+test "a number that's only zero, or only exact, keeps its places" {
+  expect written("0", "12", :fixed(3)) == "(0.000 ± 0.012) × 10³"
+  expect written("0.3", "12", :fixed(3)) == "(0.000 ± 0.012) × 10³"
+  expect written("1.50", "0", :fixed(3)) == "(0.00150 ± 0.00000) × 10³"
+
+  style = Style { exponent: :fixed(3) }
+  expect Measurement.parse_lopsided("0", "12", "0").round().to_text(style)
+    == "(0.000 +0.012/-0.000) × 10³"
+  expect Measurement.parse_lopsided("0", "0", "12").round().to_text(style)
+    == "(0.000 +0.000/-0.012) × 10³"
+}

@@ -48,6 +48,10 @@ fn Sample.measurement(self) -> Measurement {
   Measurement.lopsided(value, @plus.number(), (@minus else @plus).number())
 }
 
+fn Sample.is_exact_zero(self) -> Bool {
+  @value.digits() == 0 and @plus.digits() == 0 and (@minus else @plus).digits() == 0
+}
+
 fn Choices.policy(self) -> Policy {
   Policy {
     digits: if @rule is :pdg { :pdg } else { :significant(u8(Int(@rule) + 1)) },
@@ -161,11 +165,17 @@ fn check_printed(text: Str, sample: Sample, choices: Choices) -> Int {
   expect (reading.amounts.plus > 0) == (sample.plus.amount() > 0)
   expect (reading.amounts.minus > 0) == ((sample.minus else sample.plus).amount() > 0)
 
-  // Only a fixed exponent may add zeros after the last significant place, and a 0 never gets any.
+  // Only a fixed exponent may add zeros after the last significant place. An exact zero has the
+  // decimals that it was given with, or none if there's an exponent.
   place = model_place(sample, choices)
-  may_pad = choices.scaling is :fixed(_)
-    or reading.amounts == Amounts { value: 0, plus: 0, minus: 0 }
-  last_place = if may_pad { min(place, reading.exponent) } else { place }
+  last_place = if sample.is_exact_zero() {
+    if reading.exponent == 0 { min(place, 0) } else { reading.exponent }
+  } else if choices.scaling is :fixed(_) {
+    min(place, reading.exponent)
+  } else {
+    place
+  }
+
   expect reading.last_places.all(each_place => each_place == last_place)
 
   if choices.scaling is :engineering | :prefix { expect reading.exponent % 3 == 0 }
@@ -305,6 +315,21 @@ test "what's printed reads back as the model's answer" (sample: Sample, choices:
 
 test "so does each row of a column, with one exponent" (samples: List<Sample>, choices: Choices) {
   check_column(samples, choices)
+}
+
+// A random sample seldom has all three numbers zero.
+test "so does an exact zero, singly or anywhere in a column" (
+  samples: List<Sample>,
+  choices: Choices,
+  exponents: [SmallExponent; 3],
+  at: u8,
+) {
+  zeros = exponents.map(exponent => Input { coefficient: :plain(0), exponent })
+  zero = Sample { is_negative: false, value: zeros[0], plus: zeros[1], minus: zeros[2] }
+  check_single(zero, choices)
+
+  row = Int(at) % (samples.size + 1)
+  check_column(samples[..row] + [zero] + samples[row..], choices)
 }
 
 test "with no unit, asking for a prefix writes what an engineering exponent does" (
