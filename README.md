@@ -74,6 +74,7 @@ These are proved for every input.
 - An uncertainty that isn't zero never rounds to zero.
 - The place is the finest that your policy allows. With `:significant(n)`, the uncertainty (or its smaller nonzero side) has exactly n digits, even after a carry. With `:pdg`, it goes from two digits to one at 355.
 - A value with no uncertainty ends where you ended it, with the same digits.
+- The result is an exact zero if you gave the value and both sides as zero, and never otherwise.
 
 **Writing,** as Unicode, ASCII or HTML
 - The output has the rounded numbers in the notation that you chose, with their signs and trailing zeros, and they end at the same place. Then comes your unit, which is escaped in HTML. src/layout.stet gives each form.

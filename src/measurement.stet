@@ -57,5 +57,11 @@ pub fn Measurement.of_floats(value: F64, uncertainty: F64) -> Measurement fails 
 pub fn Measurement.round(self, policy: Policy = Policy {}) -> Rounded {
   claim result.is_rounding_of(self, policy)
 
+  // An exact zero may be written without its decimals, so nothing else may round to one.
+  claim result.is_exact_zero()
+    == (@value.coefficient.is_zero()
+      and @plus.coefficient.is_zero()
+      and @minus.coefficient.is_zero())
+
   Rounded(self, policy)
 }
