@@ -4,26 +4,34 @@
 None.
 
 ## Rules that must always hold
-1. My value and its uncertainty end at the same decimal place, even when rounding carries into a new digit.
-2. An uncertainty that isn't zero never prints as zero.
-3. My uncertainty has the significant digits that I asked for, and trailing zeros are kept.
+1. My value and all the parts of its uncertainty end at the same decimal place, even when rounding carries into a new digit.
+2. An uncertainty, or a part of one, that isn't zero never prints as zero.
+3. My total uncertainty has the significant digits that I asked for, and trailing zeros are kept.
 4. What's printed is my own number, rounded once, in decimal.
 5. An exponent or a prefix never changes the quantity, and one that's chosen for me never adds zeros that weren't measured.
 6. Every row of a column has the same exponent, and keeps its own precision.
 7. A prefix is only ever written on a unit.
 8. An exponent or a prefix never adds zeros to an exact zero.
+9. The total is the exact root of my own unrounded parts, rounded once.
+10. When the parts are written, none is left out or given another's label.
 
 ## Other rules
-- An exact zero is one whose value and both sides were given as zero. Under any exponent but 0, it's a bare `0 ± 0` or `0(0)`, however many decimals it was given with, and in text cells the `0` is in the ones place. Where the exponent is 0, it keeps its decimals, as in `0.00 ± 0.00`.
+- An exact zero is one whose value and every side were given as zero. Under any exponent but 0, it's a bare `0 ± 0` or `0(0)`, with a `0` for each part, however many decimals it was given with, and in text cells the `0` is in the ones place. Where the exponent is 0, it keeps its decimals, as in `0.00 ± 0.00`.
 - Any other value with no uncertainty keeps the digits that it was given with, as in `1.50 ± 0.00`.
 - The smaller nonzero side of a lopsided uncertainty sets the decimal place, so the larger may show more digits than the policy asks for, as in `10.000 +5.000/-0.003`.
+- The total sets the decimal place as a single uncertainty would, and the parts end there, so a part may show fewer digits than the policy asks for. If a nonzero side of a part would round to zero there, they all end at the first finer place where none does, as in `512.35 ± 12.30 ± 0.04`.
+- Ties and rounding up apply to each part and to the total. A total that's written alone has no label.
+- Parts are written in the order that they were given, even one that's zero. In plus-minus notation a label follows its part in parentheses, and in parenthesized notation it's left out.
+- A measurement needs at least one part, and no two may have the same label. An empty label is no label. Labels are compared and written exactly as given, so `stat`, `Stat` and `stat ` all differ.
+- In HTML's plus-minus notation, a no-break space precedes each lopsided part but the first. A label is escaped, and any spaces of its own stay as they are.
+- In plus-minus text cells, each part starts after the widest of the parts before it in any row. Widths count Unicode code points. Parenthesized cells have no spaces between parts.
 - A side that's zero is written as zero, as in `25.000 +0.021/-0.000`. Two sides that round alike are written once, with ±.
 - A value that rounds to zero has no minus sign.
 - A float counts as the decimal that it prints as, so 2.675 is a tie.
 - Whitespace around a number is ignored. A decimal comma or a thousands separator is refused.
 - Text may have 5,000 digits unless the caller allows more. A far-off `:fixed(n)` or `Number(…)` has no limit.
 - In parentheses an uncertainty has no decimal point, so 12.3 ± 1.2 is `12.3(12)`.
-- An exponent goes by the largest of the rounded value and its uncertainties, and in a column by the largest row. An exact zero has no say.
+- An exponent goes by the largest of the numbers that are written, and in a column by the largest row. An exact zero has no say.
 - An exponent of 0 isn't written.
 - Engineering notation is a choice of exponent, which goes with either notation. It never pads, so 470 ± 50 at one digit is `(0.47 ± 0.05) × 10³`.
 - With no unit, `:prefix` writes just what `:engineering` does, as in `(12.3 ± 1.2) × 10⁻³`.
