@@ -5,6 +5,7 @@ pub module
 import ./src/column
 import ./src/measurement
 import ./src/number
+import ./src/part
 import ./src/policy
 import ./src/rounded
 import ./src/style
@@ -16,6 +17,7 @@ pub type Place = number.Place
 pub type MaxDigits = number.MaxDigits
 pub type Problem = number.Problem
 
+pub type Part = part.Part
 pub type Measurement = measurement.Measurement
 pub type Rounded = rounded.Rounded
 pub type Column = column.Column

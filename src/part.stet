@@ -1,0 +1,47 @@
+// One source of a measurement's uncertainty, as the caller gave it.
+
+import ./number { Number, Problem }
+
+// This source may put the value as much as `plus` higher, or `minus` lower. An empty label is none.
+pub type Part { pub readonly plus: Number, pub readonly minus: Number, pub readonly label: Text }
+  claim not @plus.coefficient.negative and not @minus.coefficient.negative
+
+pub Part is Equal
+
+// Returns ± `uncertainty`.
+pub fn Part.new(uncertainty: Number, label: Str = "") -> Part fails Problem {
+  claim fails == uncertainty.coefficient.negative
+  claim if succeeds {
+    result.plus == uncertainty and result.minus == uncertainty and result.label == label
+  }
+
+  Part.lopsided(uncertainty, uncertainty, label)
+}
+
+// Returns +`plus`/-`minus`. Both are distances from the value.
+pub fn Part.lopsided(plus: Number, minus: Number, label: Str = "") -> Part fails Problem {
+  claim fails == (plus.coefficient.negative or minus.coefficient.negative)
+  claim if succeeds {
+    result.plus == plus and result.minus == minus and result.label == label
+  }
+
+  // In some fields a negative side means that both shifts point the same way, so dropping its sign
+  // could report the wrong interval.
+  if plus.coefficient.negative or minus.coefficient.negative { fail :negative_uncertainty }
+  Part { plus, minus, label }
+}
+
+// Reads ± `uncertainty`, as `Number.parse` does.
+pub fn Part.parse(uncertainty: Str, label: Str = "") -> Part fails Problem {
+  Part(Number.parse(uncertainty), label)
+}
+
+// Reads +`plus`/-`minus`, each as `Number.parse` does.
+pub fn Part.parse_lopsided(plus: Str, minus: Str, label: Str = "") -> Part fails Problem {
+  Part.lopsided(Number.parse(plus), Number.parse(minus), label)
+}
+
+// Returns ± `uncertainty`, as the decimal that it prints as.
+pub fn Part.of_float(uncertainty: F64, label: Str = "") -> Part fails Problem {
+  Part(Number.of_float(uncertainty), label)
+}
