@@ -112,7 +112,7 @@ internal fn Number.count_at(self, place: Place, mode: Round) -> big.Integer {
   count
 }
 
-fn ten_to(n: Int) -> big.Integer {
+internal fn ten_to(n: Int) -> big.Integer {
   require n >= 0
   claim result.value() == big.power(10, n)
 
