@@ -3,6 +3,7 @@
 import big
 import ./exact
 import ./number { Number, Place }
+import ./total { Total }
 
 pub type DigitCount = u8 where it >= 1
 
@@ -121,4 +122,25 @@ fn pdg_place(uncertainty: Number) -> Place {
   leading = uncertainty.leading_place()
   first_three = uncertainty.count_at(leading - 2, :down)
   if first_three.compare(big.Integer.from_int(355)) < 0 { leading - 1 } else { leading }
+}
+
+// The same as `place_for`, for a total. Its first digit isn't known in advance, so this starts at
+// the finest place that it could need, and moves up.
+internal fn Policy.place_for_total(self, total: Total) -> Place? {
+  leading = try total.leading_place_of_sides()
+  most_digits = if @digits is :significant(count) { count } else { 2 }
+  var place: Place = leading - most_digits + 1
+  while @has_too_many_digits(total, place) {
+    place = Place.of(place + 1) else panic("no number has 2^56 digits")
+  }
+
+  place
+}
+
+fn Policy.has_too_many_digits(self, total: Total, place: Place) -> Bool {
+  match @digits {
+    :significant(count) => number.digit_count(total.count_at(place, @uncertainty_mode())) > count
+    // This is 35.5 units.
+    :pdg => total.quarters_at(place).compare(big.Integer.from_int(142)) >= 0
+  }
 }

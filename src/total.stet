@@ -15,6 +15,10 @@ pub fn Total.new(sides: [Number]) -> Total {
   Total { sides: nonzero.sorted_by(side => side.exponent) }
 }
 
+// Returns the place of the largest side's first digit, or none if the total is zero. The total's
+// own first digit is there or a little higher.
+pub fn Total.leading_place_of_sides(self) -> Int? { @sides.map(side => side.leading_place()).max() }
+
 // Rounds the total at `place`, and returns how many units of that place it comes to.
 pub fn Total.count_at(self, place: Place, mode: Round) -> big.Integer {
   @quarters_at(place).div_rounded(big.Integer.from_int(4), mode) else panic("4 isn't 0")
