@@ -20,6 +20,7 @@ pub type Problem = number.Problem
 pub type Part = part.Part
 pub type Measurement = measurement.Measurement
 pub type Rounded = rounded.Rounded
+pub type RoundedPart = rounded.RoundedPart
 pub type Column = column.Column
 
 pub type Policy = policy.Policy

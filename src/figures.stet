@@ -4,13 +4,16 @@
 import big
 import ./exact
 import ./number { Power }
-import ./rounded { Rounded }
+import ./rounded { Rounded, RoundedPart }
 import ./style { Notation }
 
-pub type Margin = symmetric(Text) | lopsided(Text, Text)
+pub type Sides = symmetric(Text) | lopsided(Text, Text)
+
+// One part of the uncertainty.
+pub data Margin { sides: Sides, label: Text }
 
 // `value` has no sign, since each output has its own.
-pub data Figures { is_negative: Bool, value: Text, margin: Margin }
+pub data Figures { is_negative: Bool, value: Text, margins: List<Margin> }
 
 // Returns the figures that go in front of × 10^`exponent`.
 pub fn Figures.new(rounded: Rounded, exponent: Power, notation: Notation) -> Figures {
@@ -27,40 +30,69 @@ pub fn Figures.new(rounded: Rounded, exponent: Power, notation: Notation) -> Fig
     :parenthesized => max(place, 0)
   }
 
-  plus = digits(rounded.plus.magnitude, margin_place)
-  minus = digits(rounded.minus.magnitude, margin_place)
+  var margins: List<Margin> = [Margin(rounded.plus, rounded.minus, rounded.label, margin_place)]
+  for part in rounded.later_parts {
+    margins.push(Margin(part.plus, part.minus, part.label, margin_place))
+  }
+
   Figures {
     is_negative: rounded.value.negative,
     value: digits(rounded.value.magnitude, place),
-    margin: if plus == minus { :symmetric(plus) } else { :lopsided(plus, minus) },
+    margins,
   }
 }
 
-// Whether these figures, times 10^`exponent`, are the rounded numbers down to their last place. An
-// exact zero is a bare 0 under any exponent but 0.
+fn Margin.new(plus: big.Integer, minus: big.Integer, label: Str, place: Int) -> Margin {
+  proved require place > -(1 << 61)
+
+  above = digits(plus.magnitude, place)
+  below = digits(minus.magnitude, place)
+  Margin { sides: if above == below { :symmetric(above) } else { :lopsided(above, below) }, label }
+}
+
+pub fn Margin.shows_label(self, notation: Notation) -> Bool {
+  notation is :plus_minus and not @label.is_empty()
+}
+
+// Whether these figures, times 10^`exponent`, are the rounded numbers down to their last place,
+// with each part in its turn and under its own label. An exact zero is all bare 0s under any
+// exponent but 0.
 pub spec fn Figures.spell(self, rounded: Rounded, exponent: Int, notation: Notation) -> Bool {
+  parts = rounded.all_parts()
+  if @margins.size != parts.size { return false }
+  if any at, part in parts { @margins[at].label != part.label } { return false }
   if rounded.is_exact_zero() and exponent != 0 {
-    return not @is_negative and @value == "0" and @margin is :symmetric(both) and both == "0"
+    return not @is_negative
+      and @value == "0"
+      and every margin in @margins { margin.sides is :symmetric(both) and both == "0" }
   }
 
   place = rounded.place - exponent
 
   // The uncertainty ends where the value does.
   side_place = if notation is :parenthesized and place < 0 { 0 } else { place }
-  (plus, minus) = match @margin {
+  @is_negative == (rounded.value.value() < 0)
+    and exact.spells(@value, rounded.value.value().abs(), place)
+    and every at, part in parts { @margins[at].spells(part, side_place) }
+}
+
+spec fn Margin.spells(self, part: RoundedPart, place: Int) -> Bool {
+  (plus, minus) = match @sides {
     :symmetric(both) => (both, both)
     :lopsided(above, below) => (above, below)
   }
 
-  @is_negative == (rounded.value.value() < 0)
-    and exact.spells(@value, rounded.value.value().abs(), place)
-    and exact.spells(plus, rounded.plus.value().abs(), side_place)
-    and exact.spells(minus, rounded.minus.value().abs(), side_place)
+  exact.spells(plus, part.plus.value().abs(), place)
+    and exact.spells(minus, part.minus.value().abs(), place)
 }
 
-// Whether they're only digits and points, and so need no escaping in HTML.
+// Whether the numbers are only digits and points, and so need no escaping in HTML.
 pub spec fn Figures.are_numerals(self) -> Bool {
-  is_numeral(@value) and match @margin {
+  is_numeral(@value) and every margin in @margins { margin.has_numerals() }
+}
+
+pub spec fn Margin.has_numerals(self) -> Bool {
+  match @sides {
     :symmetric(both) => is_numeral(both)
     :lopsided(plus, minus) => is_numeral(plus) and is_numeral(minus)
   }

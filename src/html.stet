@@ -2,7 +2,7 @@
 // value and its uncertainty or unit.
 
 import markup
-import ./figures { Figures }
+import ./figures { Figures, Margin }
 import ./layout
 import ./number { Power }
 import ./rounded { Rounded }
@@ -34,12 +34,21 @@ pub fn numbers(figures: Figures, notation: Notation) -> Html {
   claim if figures.are_numerals() { result.text() == layout.numbers(figures, notation, :html) }
 
   value = if figures.is_negative { "−{figures.value}" } else { figures.value }
-  match (notation, figures.margin) {
-    (:plus_minus, :symmetric(both)) => "{value}&nbsp;±&nbsp;{both}"
-    (:plus_minus, :lopsided(plus, minus)) => "{value}<sup>+{plus}</sup><sub>−{minus}</sub>"
-    (:parenthesized, :symmetric(both)) => "{value}({both})"
-    (:parenthesized, :lopsided(plus, minus)) => "{value}(<sup>+{plus}</sup><sub>−{minus}</sub>)"
+  var html: Html = "{value}"
+  for at, part in figures.margins { html.add(margin(part, at == 0, notation)) }
+  html
+}
+
+fn margin(part: Margin, is_first: Bool, notation: Notation) -> Html {
+  sides: Html = match (notation, part.sides) {
+    (:plus_minus, :symmetric(both)) => "&nbsp;±&nbsp;{both}"
+    (:plus_minus, :lopsided(plus, minus)) if is_first => "<sup>+{plus}</sup><sub>−{minus}</sub>"
+    (:plus_minus, :lopsided(plus, minus)) => "&nbsp;<sup>+{plus}</sup><sub>−{minus}</sub>"
+    (:parenthesized, :symmetric(both)) => "({both})"
+    (:parenthesized, :lopsided(plus, minus)) => "(<sup>+{plus}</sup><sub>−{minus}</sub>)"
   }
+
+  if part.shows_label(notation) { "{sides}&nbsp;({part.label})" } else { sides }
 }
 
 fn power(exponent: Power) -> Html {

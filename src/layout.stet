@@ -1,7 +1,7 @@
 // What the finished output has to be, for the other modules' claims. None of this runs, and it
 // shares no code with the writers that it judges.
 
-import ./figures { Figures }
+import ./figures { Figures, Margin, Sides }
 import ./rounded { Rounded }
 import ./scale { Scale }
 import ./style { Notation, Symbols }
@@ -85,27 +85,46 @@ pub spec fn padded(figures: Figures, padding: Padding, notation: Notation, mediu
   repeated_byte(' ', padding.before)
     + signed_value(figures, medium)
     + repeated_byte(' ', padding.between)
-    + margin(figures, notation, medium)
+    + margins(figures.margins, notation, medium)
     + repeated_byte(' ', padding.after)
 }
 
 pub spec fn numbers(figures: Figures, notation: Notation, medium: Medium) -> [u8] {
   opaque
 
-  signed_value(figures, medium) + margin(figures, notation, medium)
+  signed_value(figures, medium) + margins(figures.margins, notation, medium)
 }
 
 pub spec fn signed_value(figures: Figures, medium: Medium) -> [u8] {
   (if figures.is_negative { minus_sign(medium) } else { "" }) + figures.value
 }
 
-pub spec fn margin(figures: Figures, notation: Notation, medium: Medium) -> [u8] {
-  match (figures.margin, notation) {
+// Every part, one after another.
+pub spec fn margins(parts: [Margin], notation: Notation, medium: Medium) -> [u8] {
+  last = parts.last() else return ""
+  margins(parts[..parts.size - 1], notation, medium)
+    + margin(last, parts.size == 1, notation, medium)
+}
+
+pub spec fn margin(part: Margin, is_first: Bool, notation: Notation, medium: Medium) -> [u8] {
+  opaque
+
+  label = if notation is :parenthesized or part.label.size == 0 {
+    ""
+  } else {
+    space(medium) + "(" + escaped(part.label, medium) + ")"
+  }
+
+  unlabelled(part.sides, is_first, notation, medium) + label
+}
+
+pub spec fn unlabelled(part: Sides, is_first: Bool, notation: Notation, medium: Medium) -> [u8] {
+  match (part, notation) {
     (:symmetric(both), :plus_minus) =>
       space(medium) + (if medium is :ascii { "+/-" } else { "±" }) + space(medium) + both
     (:symmetric(both), :parenthesized) => "(" + both + ")"
     (:lopsided(plus, minus), :plus_minus) =>
-      (if medium is :html { "" } else { " " }) + sides(plus, minus, medium)
+      (if medium is :html and is_first { "" } else { space(medium) }) + sides(plus, minus, medium)
     (:lopsided(plus, minus), :parenthesized) => "(" + sides(plus, minus, medium) + ")"
   }
 }
@@ -135,7 +154,11 @@ pub spec fn power_of_ten(exponent: Int, medium: Medium) -> [u8] {
 spec fn prefixed_unit(scale: Scale, medium: Medium) -> [u8] {
   is_micro = scale.prefix.size > 0 and scale.exponent == -6
   prefix = if is_micro and medium is :ascii { "u" } else { scale.prefix }
-  prefix + if medium is :html { scale.unit.bytes.html_escaped() } else { scale.unit }
+  prefix + escaped(scale.unit, medium)
+}
+
+spec fn escaped(text: [u8], medium: Medium) -> [u8] {
+  if medium is :html { text.html_escaped() } else { text }
 }
 
 spec fn space(medium: Medium) -> [u8] {

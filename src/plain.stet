@@ -1,6 +1,6 @@
 // Writes measurements as plain text.
 
-import ./figures { Figures }
+import ./figures { Figures, Margin }
 import ./layout { medium_of }
 import ./rounded { Rounded }
 import ./scale { Scale }
@@ -13,7 +13,7 @@ pub fn quantity(rounded: Rounded, scale: Scale, style: Style) -> Text {
   claim layout.is_quantity(result, rounded, scale, style.notation, medium_of(style.symbols))
 
   figures = Figures(rounded, scale.exponent, style.notation)
-  var text = value(figures) + margin(figures, style)
+  var text = value(figures) + margins(figures, style)
   if scale.needs_grouping(style.notation) { text = "({text})" }
   if scale.has_power() { text += times_power(scale.exponent, style.symbols) }
   if scale.has_unit() { text += " {unit(scale, style.symbols)}" }
@@ -45,7 +45,7 @@ pub fn aligned(rows: [Figures], style: Style) -> List<Text> {
 
   // A ± lines up too, but parentheses have to touch the digits that they count.
   value_width = if style.notation is :plus_minus { widest(values, Str.char_count) } else { 0 }
-  cells = List.filled_by(rows.size, i => values[i].pad_end(value_width) + margin(rows[i], style))
+  cells = List.filled_by(rows.size, i => values[i].pad_end(value_width) + margins(rows[i], style))
   cell_width = widest(cells, Str.char_count)
   prove every at in 0..rows.size {
     layout.is_padded(cells[at].pad_end(cell_width), rows[at], style.notation, medium)
@@ -74,13 +74,21 @@ fn value(figures: Figures) -> Text {
   if figures.is_negative { "-{figures.value}" } else { figures.value }
 }
 
-fn margin(figures: Figures, style: Style) -> Text {
-  match (style.notation, figures.margin) {
+fn margins(figures: Figures, style: Style) -> Text {
+  var text = ""
+  for part in figures.margins { text += margin(part, style) }
+  text
+}
+
+fn margin(part: Margin, style: Style) -> Text {
+  sides = match (style.notation, part.sides) {
     (:plus_minus, :symmetric(both)) => " {style.symbols.plus_minus} {both}"
     (:plus_minus, :lopsided(plus, minus)) => " +{plus}/-{minus}"
     (:parenthesized, :symmetric(both)) => "({both})"
     (:parenthesized, :lopsided(plus, minus)) => "(+{plus}/-{minus})"
   }
+
+  if part.shows_label(style.notation) { "{sides} ({part.label})" } else { sides }
 }
 
 fn times_power(exponent: Int, symbols: Symbols) -> Text {

@@ -12,14 +12,19 @@ import ./policy { Policy, is_nearest, is_too_fine, rounds_side }
 import ./scale { Scale }
 import ./style { Style }
 
-// The value and both sides of its uncertainty are whole counts of the one `place`, so they can't
-// end at different places. 9.81 ± 0.03 is 981 ± 3 at place -2.
+// The value and every side of its uncertainty are whole counts of the one `place`, so they can't
+// end at different places. 9.81 ± 0.03 is 981 ± 3 at place -2. If there are several parts, `plus`
+// and `minus` are only the first's, and `parts` returns them all.
 pub type Rounded {
   pub readonly place: Place,
   pub readonly value: big.Integer,
   pub readonly plus: big.Integer,
   pub readonly minus: big.Integer,
+  internal readonly label: Text = "",
+  internal readonly later_parts: List<RoundedPart> = [],
 }
+
+pub data RoundedPart { plus: big.Integer, minus: big.Integer, label: Text }
 
 pub Rounded is Equal
 
@@ -46,14 +51,32 @@ pub fn Rounded.to_html(self, style: Style = Style {}) -> Html {
   html.quantity(self, Scale(self, style), style.notation)
 }
 
-// Whether the value and both sides are zero.
+// Returns each part of the uncertainty that's written, in order.
+pub fn Rounded.parts(self) -> List<RoundedPart> {
+  claim result == @all_parts()
+
+  [RoundedPart { plus: @plus, minus: @minus, label: @label }] + @later_parts
+}
+
+// The same, for claims.
+pub spec fn Rounded.all_parts(self) -> [RoundedPart] {
+  [RoundedPart { plus: @plus, minus: @minus, label: @label }] + @later_parts
+}
+
+// Whether the value and every side are zero.
 internal fn Rounded.is_zero(self) -> Bool {
-  @value.is_zero() and @plus.is_zero() and @minus.is_zero()
+  claim result == @is_exact_zero()
+
+  @value.is_zero()
+    and @plus.is_zero()
+    and @minus.is_zero()
+    and @later_parts.all(part => part.plus.is_zero() and part.minus.is_zero())
 }
 
 // The same, for claims.
 internal spec fn Rounded.is_exact_zero(self) -> Bool {
-  @value.value() == 0 and @plus.value() == 0 and @minus.value() == 0
+  @value.value() == 0
+    and every part in @all_parts() { part.plus.value() == 0 and part.minus.value() == 0 }
 }
 
 // Each count is rounded from the caller's own number, since rounding in stages can be off by one.

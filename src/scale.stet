@@ -53,7 +53,7 @@ pub fn Scale.has_power(self) -> Bool { @exponent != 0 and @prefix.is_empty() }
 // Whether there's a unit to write, with any prefix.
 pub fn Scale.has_unit(self) -> Bool { not @unit.is_empty() }
 
-// Whether the figures go in parentheses, so that what follows plainly applies to both numbers.
+// Whether the figures go in parentheses, so that what follows plainly applies to all of them.
 pub fn Scale.needs_grouping(self, notation: Notation) -> Bool {
   notation is :plus_minus and (@has_power() or @has_unit())
 }
@@ -62,10 +62,14 @@ pub fn Scale.needs_grouping(self, notation: Notation) -> Bool {
 // 999.96 may have become 1000.0.
 fn extent_of(rounded: Rounded) -> Extent? {
   if rounded.is_zero() { return none }
-  longest = max(
+  var longest = max(
     number.digit_count(rounded.value),
     max(number.digit_count(rounded.plus), number.digit_count(rounded.minus)),
   )
+
+  for part in rounded.later_parts {
+    longest = max(longest, max(number.digit_count(part.plus), number.digit_count(part.minus)))
+  }
 
   Extent { leading: rounded.place + longest - 1, last: rounded.place }
 }
