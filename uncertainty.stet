@@ -18,6 +18,7 @@ pub type MaxDigits = number.MaxDigits
 pub type Problem = number.Problem
 
 pub type Part = part.Part
+pub type PartsProblem = part.PartsProblem
 pub type Measurement = measurement.Measurement
 pub type Rounded = rounded.Rounded
 pub type RoundedPart = rounded.RoundedPart

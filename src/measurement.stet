@@ -1,14 +1,19 @@
 // A value with its uncertainty, as the caller gave them.
 
 import ./number { Number, Problem }
+import ./part { Part, PartsProblem }
 import ./policy { Policy }
 import ./rounded { Rounded }
+import ./total { Total }
 
-// The value may be as much as `plus` higher, or `minus` lower. If both are zero, it's exact.
+// The value may be as much as `plus` higher, or `minus` lower. If there are several parts, those
+// are only the first's, and `parts` returns them all. If every side is zero, the value is exact.
 pub type Measurement {
   pub readonly value: Number,
   pub readonly plus: Number,
   pub readonly minus: Number,
+  internal readonly label: Text = "",
+  internal readonly later_parts: List<Part> = [],
 }
   claim not @plus.coefficient.negative and not @minus.coefficient.negative
 
@@ -53,7 +58,37 @@ pub fn Measurement.of_floats(value: F64, uncertainty: F64) -> Measurement fails 
   Measurement(Number.of_float(value), Number.of_float(uncertainty))
 }
 
-// Rounds the uncertainty as the policy says, and then the value at the same place.
+// Returns `value` with an uncertainty of one or more parts, which are written in this order.
+pub fn Measurement.of_parts(value: Number, parts: [Part]) -> Measurement fails PartsProblem {
+  first = parts.first() else fail :no_parts
+  var labels = Set<Text>()
+  for part in parts {
+    if part.label.is_empty() { continue }
+    if not labels.add(part.label) { fail :repeated_label(part.label) }
+  }
+
+  Measurement {
+    value,
+    plus: first.plus,
+    minus: first.minus,
+    label: first.label,
+    later_parts: parts[1..],
+  }
+}
+
+// Returns each part of the uncertainty, in order.
+pub fn Measurement.parts(self) -> List<Part> {
+  [Part.of_checked(@plus, @minus, @label)] + @later_parts
+}
+
+// Returns the totals of the upper sides and of the lower sides.
+internal fn Measurement.totals(self) -> (Total, Total) {
+  parts = @parts()
+  (Total(parts.map(part => part.plus)), Total(parts.map(part => part.minus)))
+}
+
+// Rounds the value and each part at the place that the policy gives their total, or at a finer one
+// if a part would vanish there.
 pub fn Measurement.round(self, policy: Policy = Policy {}) -> Rounded {
   claim result.is_rounding_of(self, policy)
 

@@ -30,3 +30,37 @@ test "a bad number is named" {
   expect Measurement.parse("1", "n/a") fails :not_a_number("n/a")
   expect Measurement.of_floats(1.0, F64.infinity()) fails :not_finite
 }
+
+test "a measurement keeps its parts in order" {
+  parts = [Part.parse("0.3", "b"), Part.parse_lopsided("0.1", "0.2"), Part.parse("0", "a")]
+  expect Measurement.of_parts(Number(1), parts).parts() == parts
+}
+
+test "one unlabelled part is a plain measurement" {
+  expect Measurement.of_parts(Number(1), [Part.parse_lopsided("0.1", "0.2", label: "")])
+    == Measurement.parse_lopsided("1", "0.1", "0.2")
+}
+
+// Returns what a caller is told about these sides and labels.
+fn refusal(parts: [(Str, Str)]) -> Text {
+  _ = Measurement.of_parts(
+    Number(1),
+    parts.map(((side, label)) => Part.parse(side, label)),
+  ) catch e {
+    return "{e}"
+  }
+
+  "accepted"
+}
+
+test "no parts, a negative part or a repeated label is refused, with the reason" {
+  expect refusal([]) == "an uncertainty needs at least one part"
+  expect refusal([("0.1", ""), ("-0.1", "")]) == "an uncertainty can't be negative"
+  expect refusal([("0.1", "stat"), ("0.2", "syst"), ("0.3", "stat")])
+    == "two parts have the label \"stat\""
+}
+
+test "labels are the same only if they're spelled alike, and any number may be empty" {
+  parts = ["stat", "", "Stat", "stat ", "", " "].map(label => Part.parse("0.1", label))
+  expect Measurement.of_parts(Number(1), parts).parts() == parts
+}

@@ -2,6 +2,19 @@
 
 import ./number { Number, Problem }
 
+// Why a list of parts was refused. These aren't cases of `Problem`, since callers may have a match
+// that lists all of those.
+pub type PartsProblem = no_parts | repeated_label(Text)
+
+pub PartsProblem is Shown {
+  fn text(self) -> Text {
+    match self {
+      :no_parts => "an uncertainty needs at least one part"
+      :repeated_label(label) => "two parts have the label \"{label}\""
+    }
+  }
+}
+
 // This source may put the value as much as `plus` higher, or `minus` lower. An empty label is none.
 pub type Part { pub readonly plus: Number, pub readonly minus: Number, pub readonly label: Text }
   claim not @plus.coefficient.negative and not @minus.coefficient.negative
@@ -28,6 +41,13 @@ pub fn Part.lopsided(plus: Number, minus: Number, label: Str = "") -> Part fails
   // In some fields a negative side means that both shifts point the same way, so dropping its sign
   // could report the wrong interval.
   if plus.coefficient.negative or minus.coefficient.negative { fail :negative_uncertainty }
+  Part { plus, minus, label }
+}
+
+// The same, for sides that have been checked.
+internal fn Part.of_checked(plus: Number, minus: Number, label: Str) -> Part {
+  proved require not plus.coefficient.negative and not minus.coefficient.negative
+
   Part { plus, minus, label }
 }
 

@@ -144,3 +144,14 @@ fn Policy.has_too_many_digits(self, total: Total, place: Place) -> Bool {
     :pdg => total.quarters_at(place).compare(big.Integer.from_int(142)) >= 0
   }
 }
+
+// Returns `place`, or if a side that isn't zero would round to zero there, the first finer place
+// where it doesn't.
+internal fn Policy.place_that_keeps(self, side: Number, place: Place) -> Place {
+  mode = @uncertainty_mode()
+  if side.coefficient.is_zero() or not side.count_at(place, mode).is_zero() { return place }
+
+  // 0.06 still comes to a tenth, but 0.04 needs its own first digit.
+  leading = side.leading_place()
+  if side.count_at(leading + 1, mode).is_zero() { leading } else { leading + 1 }
+}

@@ -84,18 +84,45 @@ internal fn Rounded.new(measurement: Measurement, policy: Policy) -> Rounded {
   claim result.is_rounding_of(measurement, policy)
 
   place = last_place(measurement, policy)
+  mode = policy.uncertainty_mode()
   Rounded {
     place,
     value: measurement.value.count_at(place, policy.ties.mode),
-    plus: measurement.plus.count_at(place, policy.uncertainty_mode()),
-    minus: measurement.minus.count_at(place, policy.uncertainty_mode()),
+    plus: measurement.plus.count_at(place, mode),
+    minus: measurement.minus.count_at(place, mode),
+    label: measurement.label,
+    later_parts: measurement.later_parts.map(part => RoundedPart {
+      plus: part.plus.count_at(place, mode),
+      minus: part.minus.count_at(place, mode),
+      label: part.label,
+    }),
   }
+}
+
+fn last_place(measurement: Measurement, policy: Policy) -> Place {
+  // One part is its own total, and needs no square root.
+  if measurement.later_parts.is_empty() {
+    return finer_of(
+      policy.place_for(measurement.plus),
+      policy.place_for(measurement.minus),
+      measurement,
+    )
+  }
+
+  (plus, minus) = measurement.totals()
+  var place = finer_of(policy.place_for_total(plus), policy.place_for_total(minus), measurement)
+  for part in measurement.parts() {
+    place = policy.place_that_keeps(part.plus, place)
+    place = policy.place_that_keeps(part.minus, place)
+  }
+
+  place
 }
 
 // The side that needs the finer place decides, so that neither is rounded away. An exact value
 // keeps the digits that it was given with.
-fn last_place(measurement: Measurement, policy: Policy) -> Place {
-  match (policy.place_for(measurement.plus), policy.place_for(measurement.minus)) {
+fn finer_of(upper: Place?, lower: Place?, measurement: Measurement) -> Place {
+  match (upper, lower) {
     (some(plus), some(minus)) => min(plus, minus)
     (some(place), none) | (none, some(place)) => place
     (none, none) => measurement.value.exponent

@@ -1,0 +1,76 @@
+// Uncertainties with several parts, as a caller meets them.
+
+import markup
+import uncertainty { Measurement, Number, Part, Policy, Style }
+
+const parenthesized = Style { notation: :parenthesized }
+const rounding_up = Policy { rounds_uncertainty_up: true }
+const to_even = Policy { ties: :to_even }
+
+fn labelled(value: Str, parts: [(Str, Str)]) -> Measurement {
+  Measurement.of_parts(Number.parse(value), parts.map(((label, side)) => Part.parse(side, label)))
+}
+
+fn unlabelled(value: Str, sides: [Str]) -> Measurement {
+  Measurement.of_parts(Number.parse(value), sides.map(side => Part.parse(side)))
+}
+
+test "a label follows its part, except in parentheses" {
+  mass = labelled("125.3812", [("stat", "0.1123"), ("syst", "0.0794")])
+  expect mass.round().to_text() == "125.38 ± 0.11 (stat) ± 0.08 (syst)"
+  expect mass.round().to_text(parenthesized) == "125.38(11)(8)"
+  expect mass.round().to_text(Style { symbols: :ascii, exponent: :scientific })
+    == "(1.2538 +/- 0.0011 (stat) +/- 0.0008 (syst))e2"
+}
+
+test "a prefix applies to every part" {
+  mass = labelled("80369.5e6", [("stat", "6.8e6"), ("exp", "10.6e6"), ("model", "13.6e6")])
+  style = Style { exponent: :prefix, unit: "eV" }
+  expect mass.round().to_text(style) == "(80.370 ± 0.007 (stat) ± 0.011 (exp) ± 0.014 (model)) GeV"
+}
+
+test "a part may be lopsided" {
+  parts = [Part.parse("0.0412", "stat"), Part.parse_lopsided("0.0131", "0.0218", "A&B")]
+  ratio = Measurement.of_parts(Number.parse("0.8462"), parts)
+  expect ratio.round().to_text() == "0.846 ± 0.041 (stat) +0.013/-0.022 (A&B)"
+  expect ratio.round().to_text(parenthesized) == "0.846(41)(+13/-22)"
+  expect ratio.round().to_html().text()
+    == "0.846&nbsp;±&nbsp;0.041&nbsp;(stat)&nbsp;<sup>+0.013</sup><sub>−0.022</sub>&nbsp;(A&amp;B)"
+}
+
+test "a part that would vanish takes every number to a finer place" {
+  uneven = unlabelled("512.345", ["12.3", "0.04"])
+  expect uneven.round().to_text() == "512.35 ± 12.30 ± 0.04"
+  expect uneven.round(rounding_up).to_text() == "512 ± 13 ± 1"
+  expect unlabelled("512.345", ["12.3", "0.6"]).round().to_text() == "512 ± 12 ± 1"
+}
+
+test "the choice for ties says whether half a unit vanishes" {
+  half = unlabelled("512.345", ["0.05", "12.3"])
+  expect half.round().to_text() == "512.3 ± 0.1 ± 12.3"
+  expect half.round(to_even).to_text() == "512.34 ± 0.05 ± 12.30"
+}
+
+test "either side of a part is kept from vanishing" {
+  parts = [Part.parse("12.3"), Part.parse_lopsided("3", "0.004")]
+  expect Measurement.of_parts(Number(512), parts).round().to_text()
+    == "512.000 ± 12.300 +3.000/-0.004"
+}
+
+test "the parts end where their total does after a carry" {
+  carried = unlabelled("1.2345", ["0.0704", "0.0706"])
+  expect carried.round().to_text() == "1.23 ± 0.07 ± 0.07"
+}
+
+test "parts that are all zero leave the value as it was given" {
+  expect labelled("1.50", [("a", "0"), ("b", "0")]).round().to_text()
+    == "1.50 ± 0.00 (a) ± 0.00 (b)"
+}
+
+test "an exact zero under an exponent has a bare 0 for each part" {
+  style = Style { exponent: :fixed(3) }
+  expect labelled("0.0", [("a", "0"), ("b", "0.00")]).round().to_text(style)
+    == "(0 ± 0 (a) ± 0 (b)) × 10³"
+  expect labelled("0.0", [("a", "0"), ("b", "12")]).round().to_text(style)
+    == "(0.000 ± 0.000 (a) ± 0.012 (b)) × 10³"
+}
