@@ -33,6 +33,16 @@ pub fn Column.new(
   Column { scale: Scale.shared_by(rows, style), rows, style }
 }
 
+// The same, with only the total of each measurement's parts.
+pub fn Column.of_totals(
+  measurements: [Measurement],
+  policy: Policy = Policy {},
+  style: Style = Style {},
+) -> Column {
+  rows = measurements.map(measurement => measurement.round_total(policy))
+  Column { scale: Scale.shared_by(rows, style), rows, style }
+}
+
 // Returns the power of ten that's factored out of every row, whether or not a prefix stands for it.
 pub fn Column.exponent(self) -> Int { @scale.exponent }
 

@@ -100,3 +100,10 @@ pub fn Measurement.round(self, policy: Policy = Policy {}) -> Rounded {
 
   Rounded(self, policy)
 }
+
+// Rounds the total of the parts as if it were a single uncertainty, and the value at the same
+// place. Each side is the square root of the sum of their squares, which assumes independent
+// sources.
+pub fn Measurement.round_total(self, policy: Policy = Policy {}) -> Rounded {
+  Rounded.of_total(self, policy)
+}

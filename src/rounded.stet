@@ -99,6 +99,17 @@ internal fn Rounded.new(measurement: Measurement, policy: Policy) -> Rounded {
   }
 }
 
+internal fn Rounded.of_total(measurement: Measurement, policy: Policy) -> Rounded {
+  (plus, minus) = measurement.totals()
+  place = finer_of(policy.place_for_total(plus), policy.place_for_total(minus), measurement)
+  Rounded {
+    place,
+    value: measurement.value.count_at(place, policy.ties.mode),
+    plus: plus.count_at(place, policy.uncertainty_mode()),
+    minus: minus.count_at(place, policy.uncertainty_mode()),
+  }
+}
+
 fn last_place(measurement: Measurement, policy: Policy) -> Place {
   // One part is its own total, and needs no square root.
   if measurement.later_parts.is_empty() {

@@ -1,7 +1,7 @@
 // Uncertainties with several parts, as a caller meets them.
 
 import markup
-import uncertainty { Measurement, Number, Part, Policy, Style }
+import uncertainty { Column, Measurement, Number, Part, Policy, Style }
 
 const parenthesized = Style { notation: :parenthesized }
 const rounding_up = Policy { rounds_uncertainty_up: true }
@@ -21,12 +21,14 @@ test "a label follows its part, except in parentheses" {
   expect mass.round().to_text(parenthesized) == "125.38(11)(8)"
   expect mass.round().to_text(Style { symbols: :ascii, exponent: :scientific })
     == "(1.2538 +/- 0.0011 (stat) +/- 0.0008 (syst))e2"
+  expect mass.round_total().to_text() == "125.38 ± 0.14"
 }
 
 test "a prefix applies to every part" {
   mass = labelled("80369.5e6", [("stat", "6.8e6"), ("exp", "10.6e6"), ("model", "13.6e6")])
   style = Style { exponent: :prefix, unit: "eV" }
   expect mass.round().to_text(style) == "(80.370 ± 0.007 (stat) ± 0.011 (exp) ± 0.014 (model)) GeV"
+  expect mass.round_total().to_text(style) == "(80.370 ± 0.019) GeV"
 }
 
 test "a part may be lopsided" {
@@ -36,12 +38,15 @@ test "a part may be lopsided" {
   expect ratio.round().to_text(parenthesized) == "0.846(41)(+13/-22)"
   expect ratio.round().to_html().text()
     == "0.846&nbsp;±&nbsp;0.041&nbsp;(stat)&nbsp;<sup>+0.013</sup><sub>−0.022</sub>&nbsp;(A&amp;B)"
+  expect ratio.round_total().to_text() == "0.846 +0.043/-0.047"
 }
 
 test "a part that would vanish takes every number to a finer place" {
   uneven = unlabelled("512.345", ["12.3", "0.04"])
   expect uneven.round().to_text() == "512.35 ± 12.30 ± 0.04"
+  expect uneven.round_total().to_text() == "512 ± 12"
   expect uneven.round(rounding_up).to_text() == "512 ± 13 ± 1"
+  expect uneven.round_total(rounding_up).to_text() == "512 ± 13"
   expect unlabelled("512.345", ["12.3", "0.6"]).round().to_text() == "512 ± 12 ± 1"
 }
 
@@ -60,6 +65,7 @@ test "either side of a part is kept from vanishing" {
 test "the parts end where their total does after a carry" {
   carried = unlabelled("1.2345", ["0.0704", "0.0706"])
   expect carried.round().to_text() == "1.23 ± 0.07 ± 0.07"
+  expect carried.round_total().to_text() == "1.23 ± 0.10"
 }
 
 test "parts that are all zero leave the value as it was given" {
@@ -73,4 +79,57 @@ test "an exact zero under an exponent has a bare 0 for each part" {
     == "(0 ± 0 (a) ± 0 (b)) × 10³"
   expect labelled("0.0", [("a", "0"), ("b", "12")]).round().to_text(style)
     == "(0.000 ± 0.000 (a) ± 0.012 (b)) × 10³"
+}
+
+test "a total is the exact root, rounded once" {
+  tie = unlabelled("1", ["0.075", "0.1"])
+  expect tie.round_total().to_text() == "1.00 ± 0.13"
+  expect tie.round_total(to_even).to_text() == "1.00 ± 0.12"
+
+  over = unlabelled("1", ["0.075", "0.1", "1e-30"])
+  expect over.round_total(each(Policy {}, to_even)).to_text() == "1.00 ± 0.13"
+
+  expect unlabelled("1", ["0.20", "0.21"]).round_total(rounding_up).to_text() == "1.00 ± 0.29"
+  floats = Measurement.of_parts(Number(1), [Part.of_float(0.20), Part.of_float(0.21)])
+  expect floats.round_total(rounding_up).to_text() == "1.00 ± 0.29"
+}
+
+test "a total has no label, even if it's of one part" {
+  single = labelled("1.234", [("stat", "0.056")])
+  expect single.round().to_text() == "1.234 ± 0.056 (stat)"
+  expect single.round_total() == Measurement.parse("1.234", "0.056").round()
+}
+
+test "the smaller nonzero side of a total sets the place" {
+  parts = [Part.parse_lopsided("1", "0.003"), Part.parse_lopsided("1", "0.004")]
+  expect Measurement.of_parts(Number(10), parts).round_total().to_text()
+    == "10.0000 +1.4142/-0.0050"
+
+  upward = [Part.parse_lopsided("3", "0"), Part.parse_lopsided("4", "0")]
+  expect Measurement.of_parts(Number(10), upward).round_total().to_text() == "10.0 +5.0/-0.0"
+}
+
+test "an exponent goes by the numbers that are written" {
+  style = Style { exponent: :scientific }
+  small = unlabelled("1", ["8", "9"])
+  expect small.round().to_text(style) == "1 ± 8 ± 9"
+  expect small.round_total().to_text(style) == "(0.1 ± 1.2) × 10¹"
+}
+
+const in_meters = Style { exponent: :prefix, unit: "m" }
+
+fn lengths() -> List<Measurement> {
+  [
+    labelled("4712.6", [("stat", "47"), ("syst", "12")]),
+    labelled("12340", [("stat", "310"), ("lumi", "220")]),
+    Measurement.parse("980.2", "5.5"),
+    unlabelled("0.0", ["0", "0"]),
+  ]
+}
+
+test "a column may have only the totals" {
+  column = Column.of_totals(lengths(), style: in_meters)
+  expect column.text_heading() == "km"
+  expect column.texts()
+    == ["(4.713 ± 0.049) km", "(12.34 ± 0.38) km", "(0.9802 ± 0.0055) km", "(0 ± 0) km"]
 }
