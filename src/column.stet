@@ -82,7 +82,7 @@ pub fn Column.html_heading(self) -> Html {
 }
 
 // Returns each row without its exponent and unit, to go under the heading. The cells are padded to
-// one width, with their values' decimal points in line.
+// one width, with their values' decimal points in line, and in plus-minus notation their parts too.
 pub fn Column.text_cells(self) -> List<Text> {
   claim result.size == @rows.size
   claim every at, cell in result {

@@ -13,7 +13,7 @@ pub fn quantity(rounded: Rounded, scale: Scale, style: Style) -> Text {
   claim layout.is_quantity(result, rounded, scale, style.notation, medium_of(style.symbols))
 
   figures = Figures(rounded, scale.exponent, style.notation)
-  var text = value(figures) + margins(figures, style)
+  var text = value(figures) + margins(figures, [], style)
   if scale.needs_grouping(style.notation) { text = "({text})" }
   if scale.has_power() { text += times_power(scale.exponent, style.symbols) }
   if scale.has_unit() { text += " {unit(scale, style.symbols)}" }
@@ -45,7 +45,11 @@ pub fn aligned(rows: [Figures], style: Style) -> List<Text> {
 
   // A ± lines up too, but parentheses have to touch the digits that they count.
   value_width = if style.notation is :plus_minus { widest(values, Str.char_count) } else { 0 }
-  cells = List.filled_by(rows.size, i => values[i].pad_end(value_width) + margins(rows[i], style))
+  widths: List<Size> = if style.notation is :plus_minus { margin_widths(rows, style) } else { [] }
+  cells = List.filled_by(rows.size, i => {
+    values[i].pad_end(value_width) + margins(rows[i], widths, style)
+  })
+
   cell_width = widest(cells, Str.char_count)
   prove every at in 0..rows.size {
     layout.is_padded(cells[at].pad_end(cell_width), rows[at], style.notation, medium)
@@ -53,6 +57,7 @@ pub fn aligned(rows: [Figures], style: Style) -> List<Text> {
     padding = layout.Padding {
       before: whole_width - whole_size(bare[at]),
       between: max(value_width - values[at].char_count(), 0),
+      widths,
       after: cell_width - cells[at].char_count(),
     }
 
@@ -60,6 +65,20 @@ pub fn aligned(rows: [Figures], style: Style) -> List<Text> {
   }
 
   cells.map(cell => cell.pad_end(cell_width))
+}
+
+// Returns how wide the widest first part is, then the widest second, and so on. It leaves out the
+// last position, since nothing comes after that.
+fn margin_widths(rows: [Figures], style: Style) -> List<Size> {
+  most_parts = rows.map(row => row.margins.size).max() else 0
+  var widths = List<Size>.filled(max(most_parts - 1, 0), 0)
+  for row in rows {
+    for at, part in row.margins.first_items(widths.size) {
+      widths[at] = max(widths[at], margin(part, style).char_count())
+    }
+  }
+
+  widths
 }
 
 fn whole_size(number: Str) -> Size { number.find_or_end('.') }
@@ -74,9 +93,14 @@ fn value(figures: Figures) -> Text {
   if figures.is_negative { "-{figures.value}" } else { figures.value }
 }
 
-fn margins(figures: Figures, style: Style) -> Text {
+// Returns every part, each padded to its width if it has one.
+fn margins(figures: Figures, widths: [Size], style: Style) -> Text {
   var text = ""
-  for part in figures.margins { text += margin(part, style) }
+  for at, part in figures.margins {
+    bare = margin(part, style)
+    text += if widths.get(at) is some(width) { bare.pad_end(width) } else { bare }
+  }
+
   text
 }
 

@@ -133,3 +133,42 @@ test "a column may have only the totals" {
   expect column.texts()
     == ["(4.713 ± 0.049) km", "(12.34 ± 0.38) km", "(0.9802 ± 0.0055) km", "(0 ± 0) km"]
 }
+
+test "the parts of plus-minus cells line up" {
+  column = Column(lengths(), style: in_meters)
+  expect column.text_heading() == "km"
+  expect column.text_cells() == [
+    " 4.713  ± 0.047 (stat) ± 0.012 (syst)",
+    "12.34   ± 0.31 (stat)  ± 0.22 (lumi) ",
+    " 0.9802 ± 0.0055                     ",
+    " 0      ± 0            ± 0           ",
+  ]
+}
+
+test "cells line up by characters, with each part after the widest before it" {
+  column = Column([
+    labelled("1", [("µ", "0.3"), ("", "0.4"), ("c", "0.1")]),
+    labelled("2", [("long", "0.5")]),
+    labelled("3", [("é€", "0.3"), ("b", "0.4")]),
+  ])
+
+  expect column.text_cells() == [
+    "1.00 ± 0.30 (µ)    ± 0.40     ± 0.10 (c)",
+    "2.00 ± 0.50 (long)                      ",
+    "3.00 ± 0.30 (é€)   ± 0.40 (b)           ",
+  ]
+}
+
+test "parenthesized cells have no spaces between their parts" {
+  column = Column(lengths(), style: Style { ..in_meters, notation: :parenthesized })
+  expect column.text_cells()
+    == [" 4.713(47)(12)", "12.34(31)(22) ", " 0.9802(55)   ", " 0(0)(0)      "]
+}
+
+test "full rows and HTML cells keep their labels, and aren't padded" {
+  column = Column(lengths(), style: in_meters)
+  expect column.texts()[1] == "(12.34 ± 0.31 (stat) ± 0.22 (lumi)) km"
+  cell = "12.34&nbsp;±&nbsp;0.31&nbsp;(stat)&nbsp;±&nbsp;0.22&nbsp;(lumi)"
+  expect column.html_cells()[1].text() == cell
+  expect column.htmls()[1].text() == "({cell})&nbsp;km"
+}
