@@ -46,8 +46,8 @@ fn Margin.new(plus: big.Integer, minus: big.Integer, label: Str, place: Int) -> 
   proved require place > -(1 << 61)
 
   above = digits(plus.magnitude, place)
-  below = digits(minus.magnitude, place)
-  Margin { sides: if above == below { :symmetric(above) } else { :lopsided(above, below) }, label }
+  if plus == minus { return Margin { sides: :symmetric(above), label } }
+  Margin { sides: :lopsided(above, digits(minus.magnitude, place)), label }
 }
 
 pub fn Margin.shows_label(self, notation: Notation) -> Bool {

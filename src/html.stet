@@ -33,8 +33,7 @@ pub fn heading(scale: Scale) -> Html {
 pub fn numbers(figures: Figures, notation: Notation) -> Html {
   claim if figures.are_numerals() { result.text() == layout.numbers(figures, notation, :html) }
 
-  value = if figures.is_negative { "−{figures.value}" } else { figures.value }
-  var html: Html = "{value}"
+  var html: Html = if figures.is_negative { "−{figures.value}" } else { "{figures.value}" }
   for at, part in figures.margins { html.add(margin(part, at == 0, notation)) }
   html
 }

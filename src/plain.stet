@@ -13,7 +13,7 @@ pub fn quantity(rounded: Rounded, scale: Scale, style: Style) -> Text {
   claim layout.is_quantity(result, rounded, scale, style.notation, medium_of(style.symbols))
 
   figures = Figures(rounded, scale.exponent, style.notation)
-  var text = value(figures) + margins(figures, [], style)
+  var text = with_margins(value(figures), figures, [], style)
   if scale.needs_grouping(style.notation) { text = "({text})" }
   if scale.has_power() { text += times_power(scale.exponent, style.symbols) }
   if scale.has_unit() { text += " {unit(scale, style.symbols)}" }
@@ -47,7 +47,7 @@ pub fn aligned(rows: [Figures], style: Style) -> List<Text> {
   value_width = if style.notation is :plus_minus { widest(values, Str.char_count) } else { 0 }
   widths: List<Size> = if style.notation is :plus_minus { margin_widths(rows, style) } else { [] }
   cells = List.filled_by(rows.size, i => {
-    values[i].pad_end(value_width) + margins(rows[i], widths, style)
+    with_margins(values[i].pad_end(value_width), rows[i], widths, style)
   })
 
   cell_width = widest(cells, Str.char_count)
@@ -93,9 +93,9 @@ fn value(figures: Figures) -> Text {
   if figures.is_negative { "-{figures.value}" } else { figures.value }
 }
 
-// Returns every part, each padded to its width if it has one.
-fn margins(figures: Figures, widths: [Size], style: Style) -> Text {
-  var text = ""
+// Returns `start` and then every part, each padded to its width if it has one.
+fn with_margins(take start: Text, figures: Figures, widths: [Size], style: Style) -> Text {
+  var text = start
   for at, part in figures.margins {
     bare = margin(part, style)
     text += if widths.get(at) is some(width) { bare.pad_end(width) } else { bare }
