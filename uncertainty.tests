@@ -55,3 +55,25 @@ test "the most digits that a policy can ask for" {
   rounded = Measurement.parse("1", "0.5").round(Policy { digits: :significant(255) })
   expect rounded.to_text() == "1.{"0".repeat(255)} ± 0.5{"0".repeat(254)}"
 }
+
+test "a short answer is quick, however far apart the parts are" (place: i32, elsewhere: i32) {
+  if Int(place) - elsewhere < 1 { return }
+  parts = [Part(Number(25, place)), Part(Number(1, elsewhere)), Part(Number(0, elsewhere))]
+  measurement = Measurement.of_parts(Number(7, place), parts)
+  expect counts(measurement.round_total()) == "7 25 25 e{place}"
+
+  up = Policy { rounds_uncertainty_up: true }
+  expect counts(measurement.round_total(up)) == "7 26 26 e{place}"
+  expect measurement.round(up).parts().map(part => "{part.plus}") == ["25", "1", "0"]
+}
+
+test "the longest parts that are read by default have an exact total" {
+  // Without the last part, the total would be a tie.
+  parts = [Part.parse("75e4996"), Part.parse("1e4998"), Part.parse("1e-5000")]
+  measurement = Measurement.of_parts(Number(0), parts)
+  expect counts(measurement.round_total(Policy { ties: :to_even })) == "0 13 13 e4997"
+
+  zeros = "0".repeat(5000)
+  expect measurement.round().to_text()
+    == "0.{zeros} ± 75{zeros[4..]}.{zeros} ± 1{zeros[2..]}.{zeros} ± 0.{zeros[1..]}1"
+}

@@ -1,8 +1,11 @@
 // Compares what the package prints with a slow model. The model and the reader here share no code
-// with the package, and count everything in an i128.
+// with the package, and count everything but squares in an i128.
 
+import big
 import markup
-import uncertainty { Column, Exponent, Measurement, Notation, Number, Policy, Style, Symbols, Ties }
+import uncertainty {
+  Column, Exponent, Measurement, Notation, Number, Part, Policy, Rounded, Style, Symbols, Ties,
+}
 
 // Numbers are counted in units of this place, which is finer than any that can be printed here.
 const finest_place = -14
@@ -23,11 +26,19 @@ table Edge | value: Int {
 data Input { coefficient: Coefficient, exponent: SmallExponent }
 data Sample { is_negative: Bool, value: Input, plus: Input, minus: Input? }
 
+// A measurement whose first part is in `sample`.
+data Row { sample: Sample, is_labelled: Bool = false, later: List<Source> = [] }
+data Source { plus: Input, minus: Input?, is_labelled: Bool }
+
+// What's written of an uncertainty.
+type Detail = parts | total
+
 type Rule = one | two | three | pdg
 type Scaling = automatic | scientific | engineering | prefix | fixed(SmallExponent)
 data Choices { rule: Rule, ties: Ties, rounds_up: Bool, notation: Notation, scaling: Scaling }
 
-data Amounts { value: i128, plus: i128, minus: i128 }
+data Margin { plus: i128, minus: i128, label: Text }
+data Amounts { value: i128, margins: List<Margin> }
 
 // What a reader makes of a printed measurement. `last_places` has one for each of its numbers.
 data Reading { amounts: Amounts, exponent: Int, last_places: List<Int> }
@@ -43,13 +54,75 @@ fn Input.amount(self) -> i128 { i128(@digits()) * one_at(@exponent) }
 
 fn Input.number(self, sign: Int = 1) -> Number { Number(sign * @digits(), i32(@exponent)) }
 
-fn Sample.measurement(self) -> Measurement {
-  value = @value.number(if @is_negative { -1 } else { 1 })
-  Measurement.lopsided(value, @plus.number(), (@minus else @plus).number())
+fn Row.sources(self) -> List<Source> {
+  [Source { plus: @sample.plus, minus: @sample.minus, is_labelled: @is_labelled }] + @later
 }
 
-fn Sample.is_exact_zero(self) -> Bool {
-  @value.digits() == 0 and @plus.digits() == 0 and (@minus else @plus).digits() == 0
+fn Source.label(self, at: Int) -> Text {
+  if @is_labelled { "x".repeat(at + 1) } else { "" }
+}
+
+fn Sample.number(self) -> Number {
+  @value.number(if @is_negative { -1 } else { 1 })
+}
+
+fn Sample.measurement(self) -> Measurement {
+  Measurement.lopsided(@number(), @plus.number(), (@minus else @plus).number())
+}
+
+fn Row.measurement(self) -> Measurement {
+  if @later.is_empty() and not @is_labelled { return @sample.measurement() }
+  var parts = List<Part>()
+  for at, source in @sources() {
+    minus = source.minus else source.plus
+    parts.push(Part.lopsided(source.plus.number(), minus.number(), source.label(at)))
+  }
+
+  Measurement.of_parts(@sample.number(), parts)
+}
+
+// Returns the parts or their total, before any rounding.
+fn Row.margins(self, detail: Detail) -> List<Margin> {
+  var parts = List<Margin>()
+  for at, source in @sources() {
+    minus = source.minus else source.plus
+    parts.push(Margin {
+      plus: source.plus.amount(),
+      minus: minus.amount(),
+      label: source.label(at),
+    })
+  }
+
+  if detail is :parts { return parts }
+  plus = root_of_squares(parts.map(part => part.plus))
+  [Margin { plus, minus: root_of_squares(parts.map(part => part.minus)), label: "" }]
+}
+
+fn Row.is_exact_zero(self) -> Bool {
+  @sample.value.digits() == 0 and nonzero_sides(@margins(:parts)).is_empty()
+}
+
+fn nonzero_sides(margins: [Margin]) -> List<i128> {
+  (margins.map(margin => margin.plus) + margins.map(margin => margin.minus)).filter(
+    side => side > 0
+  )
+}
+
+fn square(amount: i128) -> big.Integer { big.Integer.from_i128(amount).pow(2) }
+
+// Finds the root by bisection. If it isn't whole, the answer doesn't end in 0 or 5, so that it
+// can't pass for a round number or a tie.
+fn root_of_squares(sides: [i128]) -> i128 {
+  var squares = square(0)
+  for side in sides { squares = squares.add(square(side)) }
+
+  var low = sides.max() else 0, high = sides.sum() + 1
+  while high - low > 1 {
+    middle = (low + high) / 2
+    if square(middle).compare(squares) <= 0 { low = middle } else { high = middle }
+  }
+
+  if square(low) != squares and low % 5 == 0 { low + 1 } else { low }
 }
 
 fn Choices.policy(self) -> Policy {
@@ -86,10 +159,9 @@ fn rounded(amount: i128, place: Int, ties: Ties, is_up: Bool) -> i128 {
   amount - rest + if goes_up { step } else { 0 }
 }
 
-// Tries each place from the finest, until the uncertainty is short enough.
-fn model_place(sample: Sample, choices: Choices) -> Int {
-  sides = [sample.plus.amount(), (sample.minus else sample.plus).amount()]
-  smaller = sides.filter(side => side > 0).min() else return sample.value.exponent
+// Tries each place from the finest, until the total is short enough.
+fn total_place(row: Row, choices: Choices) -> Int {
+  smaller = nonzero_sides(row.margins(:total)).min() else return row.sample.value.exponent
   var place = finest_place + 1
   loop {
     is_short = if choices.rule is :pdg {
@@ -104,22 +176,28 @@ fn model_place(sample: Sample, choices: Choices) -> Int {
   }
 }
 
-fn model_amounts(sample: Sample, choices: Choices) -> Amounts {
-  place = model_place(sample, choices)
-  value = rounded(sample.value.amount(), place, choices.ties, false)
+// Then tries each finer place, until nothing that's written vanishes.
+fn model_place(row: Row, choices: Choices, detail: Detail) -> Int {
+  sides = nonzero_sides(row.margins(detail))
+  var place = total_place(row, choices)
+  while sides.any(side => rounded(side, place, choices.ties, choices.rounds_up) == 0) { place -= 1 }
+  place
+}
+
+fn model_amounts(row: Row, choices: Choices, detail: Detail) -> Amounts {
+  place = model_place(row, choices, detail)
+  value = rounded(row.sample.value.amount(), place, choices.ties, false)
   Amounts {
-    value: if sample.is_negative { -value } else { value },
-    plus: rounded(sample.plus.amount(), place, choices.ties, choices.rounds_up),
-    minus: rounded(
-      (sample.minus else sample.plus).amount(),
-      place,
-      choices.ties,
-      choices.rounds_up,
-    ),
+    value: if row.sample.is_negative { -value } else { value },
+    margins: row.margins(detail).map(margin => Margin {
+      plus: rounded(margin.plus, place, choices.ties, choices.rounds_up),
+      minus: rounded(margin.minus, place, choices.ties, choices.rounds_up),
+      label: margin.label,
+    }),
   }
 }
 
-// Reads any ASCII form, such as "(-1.20 +0.30/-0.10)e4 V" or "1.20(30) kV".
+// Reads any ASCII form, such as "(-1.20 +0.30/-0.10)e4 V" or "1.20(30)(4) kV".
 fn read_back(text: Str, notation: Notation) -> Reading {
   (body, unit) = text.cut_last(' ')
   (figures, power) = body.cut('e')
@@ -127,48 +205,66 @@ fn read_back(text: Str, notation: Notation) -> Reading {
   exponent =
     3 * (step else panic("a known unit")) - 15 + ((power else "0").to_int() else panic("a power"))
 
-  numbers = figures.split_in(ascii_set("()+/- ")).filter(part => not part.is_empty())
-  var amounts = List<i128>(), last_places = List<Int>()
-  for index, number in numbers {
-    place = if index > 0 and notation is :parenthesized {
-      expect not number.has('.')
-      last_places[0]
-    } else {
-      exponent - (number.cut('.').1 else "").size
+  // The first of these is the value, and each of the others is a part.
+  pieces = figures.split(if notation is :plus_minus { '+' } else { '(' }).list()
+  var value: i128 = 0, margins = List<Margin>(), last_places = List<Int>()
+  for index, piece in pieces {
+    words = piece.split_in(ascii_set("()+/- ")).filter(word => not word.is_empty())
+    var amounts = List<i128>()
+    for number in words.filter(word => not word.starts_with("x")) {
+      place = if index > 0 and notation is :parenthesized {
+        expect not number.has('.')
+        last_places[0]
+      } else {
+        exponent - (number.cut('.').1 else "").size
+      }
+
+      expect not number.starts_with("0") or number.cut('.').0 == "0"
+
+      var amount: i128 = 0
+      for digit in number.replace(".", "").bytes { amount = 10 * amount + (digit - '0') }
+      amounts.push(amount * one_at(place))
+      last_places.push(place)
     }
 
-    expect not number.starts_with("0") or number.cut('.').0 == "0"
+    // Two sides that round alike are written once.
+    expect (amounts.size == 1) == (amounts[0] == amounts[amounts.size - 1])
 
-    var amount: i128 = 0
-    for digit in number.replace(".", "").bytes { amount = 10 * amount + (digit - '0') }
-    amounts.push(amount * one_at(place))
-    last_places.push(place)
+    if index == 0 {
+      value = amounts[0]
+    } else {
+      label = words.filter(word => word.starts_with("x")).join(" ")
+      margins.push(Margin { plus: amounts[0], minus: amounts[amounts.size - 1], label })
+    }
   }
 
-  // Two sides that round alike are written once.
-  expect (numbers.size == 2) == (amounts[1] == amounts[amounts.size - 1])
-
   is_negative = figures.trim_prefix("(").starts_with("-")
-  expect not (is_negative and amounts[0] == 0)
-  value = if is_negative { -amounts[0] } else { amounts[0] }
+  expect not (is_negative and value == 0)
   Reading {
-    amounts: Amounts { value, plus: amounts[1], minus: amounts[amounts.size - 1] },
+    amounts: Amounts { value: if is_negative { -value } else { value }, margins },
     exponent,
     last_places,
   }
 }
 
 // Checks one printed measurement against the model, and returns its exponent.
-fn check_printed(text: Str, sample: Sample, choices: Choices) -> Int {
+fn check_printed(text: Str, row: Row, choices: Choices, detail: Detail = :parts) -> Int {
   reading = read_back(text, choices.notation)
-  expect reading.amounts == model_amounts(sample, choices)
-  expect (reading.amounts.plus > 0) == (sample.plus.amount() > 0)
-  expect (reading.amounts.minus > 0) == ((sample.minus else sample.plus).amount() > 0)
+  var expected = model_amounts(row, choices, detail)
+  if choices.notation is :parenthesized {
+    for edit margin in expected.margins { margin.label = "" }
+  }
+
+  expect reading.amounts == expected
+  for at, given in row.margins(detail) {
+    expect (reading.amounts.margins[at].plus > 0) == (given.plus > 0)
+    expect (reading.amounts.margins[at].minus > 0) == (given.minus > 0)
+  }
 
   // Only a fixed exponent may add zeros after the last significant place. An exact zero has the
   // decimals that it was given with, or none if there's an exponent.
-  place = model_place(sample, choices)
-  last_place = if sample.is_exact_zero() {
+  place = model_place(row, choices, detail)
+  last_place = if row.is_exact_zero() {
     if reading.exponent == 0 { min(place, 0) } else { reading.exponent }
   } else if choices.scaling is :fixed(_) {
     min(place, reading.exponent)
@@ -189,6 +285,7 @@ fn html_as_ascii(html: Html, notation: Notation) -> Text {
   before_plus = if notation is :plus_minus { " +" } else { "+" }
   for (markup, ascii) in [
     ("&nbsp;×&nbsp;10<sup>", "e"),
+    ("&nbsp;<sup>+", " +"),
     ("<sup>+", before_plus),
     ("10<sup>", "1e"),
     ("</sup><sub>", "/"),
@@ -217,13 +314,13 @@ fn unicode_as_ascii(unicode: Str) -> Text {
 }
 
 // Tries each exponent from the lowest, until the largest number is short enough and none is padded.
-fn model_exponent(samples: [Sample], choices: Choices) -> Int {
+fn model_exponent(rows: [Row], choices: Choices, detail: Detail) -> Int {
   if choices.scaling is :fixed(exponent) { return exponent }
   var largest: i128 = 0, coarsest = finest_place
-  for sample in samples {
-    amounts = model_amounts(sample, choices)
-    size = max(max(amounts.value, -amounts.value), max(amounts.plus, amounts.minus))
-    if size > 0 { coarsest = max(coarsest, model_place(sample, choices)) }
+  for row in rows {
+    amounts = model_amounts(row, choices, detail)
+    size = max(max(amounts.value, -amounts.value), nonzero_sides(amounts.margins).max() else 0)
+    if size > 0 { coarsest = max(coarsest, model_place(row, choices, detail)) }
     largest = max(largest, size)
   }
 
@@ -235,26 +332,47 @@ fn model_exponent(samples: [Sample], choices: Choices) -> Int {
   exponent
 }
 
+fn Row.round(self, policy: Policy, detail: Detail) -> Rounded {
+  match detail {
+    :parts => @measurement().round(policy)
+    :total => @measurement().round_total(policy)
+  }
+}
+
+fn column_of(rows: [Row], policy: Policy, style: Style, detail: Detail) -> Column {
+  measurements = rows.map(row => row.measurement())
+  match detail {
+    :parts => Column(measurements, policy, style)
+    :total => Column.of_totals(measurements, policy, style)
+  }
+}
+
+fn check_single(sample: Sample, choices: Choices) { check_row(Row { sample }, choices, :parts) }
+
+fn check_column(samples: [Sample], choices: Choices) {
+  check_rows(samples.map(sample => Row { sample }), choices, :parts)
+}
+
 // Checks every way of writing one measurement.
-fn check_single(sample: Sample, choices: Choices) {
-  result = sample.measurement().round(choices.policy())
+fn check_row(row: Row, choices: Choices, detail: Detail) {
+  result = row.round(choices.policy(), detail)
   expect "{result}" == result.to_text(Style {})
 
   text = result.to_text(choices.style())
-  expect check_printed(text, sample, choices) == model_exponent([sample], choices)
+  expect check_printed(text, row, choices, detail) == model_exponent([row], choices, detail)
   expect unicode_as_ascii(result.to_text(Style { ..choices.style(), symbols: :unicode })) == text
   expect html_as_ascii(result.to_html(choices.style()), choices.notation) == text
 }
 
 // Checks every way of writing a column.
-fn check_column(samples: [Sample], choices: Choices) {
-  measurements = samples.map(sample => sample.measurement())
-  column = Column(measurements, choices.policy(), choices.style())
-  unicode = Column(measurements, choices.policy(), Style { ..choices.style(), symbols: :unicode })
-  expect column.exponent() == model_exponent(samples, choices)
+fn check_rows(rows: [Row], choices: Choices, detail: Detail) {
+  column = column_of(rows, choices.policy(), choices.style(), detail)
+  unicode =
+    column_of(rows, choices.policy(), Style { ..choices.style(), symbols: :unicode }, detail)
+  expect column.exponent() == model_exponent(rows, choices, detail)
 
   texts = column.texts()
-  expect texts.size == samples.size
+  expect texts.size == rows.size
   expect unicode.texts().map(unicode_as_ascii) == texts
   expect column.htmls().map(html => html_as_ascii(html, choices.notation)) == texts
 
@@ -264,14 +382,14 @@ fn check_column(samples: [Sample], choices: Choices) {
 
   cells = column.text_cells()
   html_cells = column.html_cells()
-  expect cells.size == samples.size and html_cells.size == samples.size
-  for row, sample in samples {
-    expect check_printed(texts[row], sample, choices) == column.exponent()
+  expect cells.size == rows.size and html_cells.size == rows.size
+  for at, row in rows {
+    expect check_printed(texts[at], row, choices, detail) == column.exponent()
 
     // A cell and its heading say the same as the full text.
     suffix = if heading.starts_with("1e") { heading[1..] } else { " {heading}" }
-    expect check_printed(cells[row].trim() + suffix, sample, choices) == column.exponent()
-    expect html_as_ascii(html_cells[row], choices.notation) == squeezed(cells[row])
+    expect check_printed(cells[at].trim() + suffix, row, choices, detail) == column.exponent()
+    expect html_as_ascii(html_cells[at], choices.notation) == squeezed(cells[at])
   }
 
   check_alignment(cells, choices.notation)
@@ -285,10 +403,19 @@ fn check_column(samples: [Sample], choices: Choices) {
 fn check_alignment(cells: [Text], notation: Notation) {
   first = cells.first() else return
   expect cells.any(cell => not cell.starts_with(" ")) and cells.any(cell => not cell.ends_with(" "))
+  all_starts = cells.map(part_starts).max_by(starts => starts.size) else []
   for cell in cells {
     expect cell.size == first.size and point_at(cell) == point_at(first)
-    if notation is :plus_minus { expect cell.find('+') == first.find('+') }
+    if notation is :plus_minus {
+      starts = part_starts(cell)
+      expect starts == all_starts[..starts.size]
+    }
   }
+}
+
+// In ASCII's plus-minus notation, each part has one +, at its start.
+fn part_starts(cell: Str) -> List<Int> {
+  List.filled_by(cell.size, at => at).filter(at => cell[at] == '+')
 }
 
 // Returns where the value's decimal point is, or would be.
@@ -388,6 +515,54 @@ test "every uncertainty up to 1100 agrees with the model" {
     }
 
     text = sample.measurement().round(choices.policy()).to_text(choices.style())
-    _ = check_printed(text, sample, choices)
+    _ = check_printed(text, Row { sample }, choices)
+  }
+}
+
+test "parts and their total read back as the model's answer" (row: Row, choices: Choices) {
+  check_row(row, choices, each(Detail.all))
+}
+
+// Random parts are seldom alike in size, and then the total is little more than the largest.
+test "so do parts of about one size" (sample: Sample, sides: [(u8, u8)], choices: Choices) {
+  exponent = sample.plus.exponent
+  later = sides.map(((plus, minus)) => Source {
+    plus: Input { coefficient: :plain(200 * u16(plus)), exponent },
+    minus: Input { coefficient: :plain(200 * u16(minus)), exponent },
+    is_labelled: plus % 2 == 0,
+  })
+
+  check_row(Row { sample, later }, choices, each(Detail.all))
+}
+
+test "so does a column of rows with any parts" (rows: List<Row>, choices: Choices) {
+  check_rows(rows, choices, each(Detail.all))
+}
+
+// The sides are 3 and 4 fifths of the total, so it lands on every tie, carry and limit.
+test "every fifth total up to 1100 agrees with the model, and so does one that's a hair over" {
+  choices = Choices {
+    rule: each(Rule.all),
+    ties: each(Ties.all),
+    rounds_up: each(false, true),
+    notation: :plus_minus,
+    scaling: :automatic,
+  }
+
+  detail = each(Detail.all)
+  hair = Input { coefficient: :plain(each(0, 1)), exponent: -7 }
+  for fifth in 0..=220 {
+    sample = Sample {
+      is_negative: false,
+      value: Input { coefficient: :plain(u16(9000 + fifth)), exponent: 0 },
+      plus: Input { coefficient: :plain(u16(3 * fifth)), exponent: 0 },
+      minus: none,
+    }
+
+    second = Input { coefficient: :plain(u16(4 * fifth)), exponent: 0 }
+    later = [second, hair].map(plus => Source { plus, minus: none, is_labelled: true })
+    row = Row { sample, later }
+    text = row.round(choices.policy(), detail).to_text(choices.style())
+    _ = check_printed(text, row, choices, detail)
   }
 }
