@@ -31,7 +31,10 @@ pub fn Figures.new(rounded: Rounded, exponent: Power, notation: Notation) -> Fig
   }
 
   var margins: List<Margin> = [Margin(rounded.plus, rounded.minus, rounded.label, margin_place)]
-  for part in rounded.later_parts {
+  for at, part in rounded.later_parts {
+    invariant margins.size == at + 1
+    invariant every i, margin in margins { margin.writes(rounded.all_parts()[i], margin_place) }
+
     margins.push(Margin(part.plus, part.minus, part.label, margin_place))
   }
 
@@ -44,6 +47,7 @@ pub fn Figures.new(rounded: Rounded, exponent: Power, notation: Notation) -> Fig
 
 fn Margin.new(plus: big.Integer, minus: big.Integer, label: Str, place: Int) -> Margin {
   proved require place > -(1 << 61)
+  claim result.writes(RoundedPart { plus, minus, label }, place)
 
   above = digits(plus.magnitude, place)
   if plus == minus { return Margin { sides: :symmetric(above), label } }
@@ -74,6 +78,15 @@ pub spec fn Figures.spell(self, rounded: Rounded, exponent: Int, notation: Notat
   @is_negative == (rounded.value.value() < 0)
     and exact.spells(@value, rounded.value.value().abs(), place)
     and every at, part in parts { @margins[at].spells(part, side_place) }
+}
+
+// All that `Figures.new` needs of one margin.
+spec fn Margin.writes(self, part: RoundedPart, place: Int) -> Bool {
+  is_bare_zero = part.plus.value() == 0 and part.minus.value() == 0 and place >= 0
+  @label == part.label
+    and @spells(part, place)
+    and @has_numerals()
+    and if is_bare_zero { @sides is :symmetric(both) and both == "0" }
 }
 
 spec fn Margin.spells(self, part: RoundedPart, place: Int) -> Bool {

@@ -34,11 +34,24 @@ pub fn numbers(figures: Figures, notation: Notation) -> Html {
   claim if figures.are_numerals() { result.text() == layout.numbers(figures, notation, :html) }
 
   var html: Html = if figures.is_negative { "−{figures.value}" } else { "{figures.value}" }
-  for at, part in figures.margins { html.add(margin(part, at == 0, notation)) }
+  for at, part in figures.margins {
+    invariant if figures.are_numerals() {
+      html.text()
+        == layout.signed_value(figures, :html)
+          + layout.margins(figures.margins[..at], [], notation, :html)
+    }
+
+    html.add(margin(part, at == 0, notation))
+  }
+
   html
 }
 
 fn margin(part: Margin, is_first: Bool, notation: Notation) -> Html {
+  claim if part.has_numerals() {
+    result.text() == layout.margin(part, is_first, notation, :html)
+  }
+
   sides: Html = match (notation, part.sides) {
     (:plus_minus, :symmetric(both)) => "&nbsp;±&nbsp;{both}"
     (:plus_minus, :lopsided(plus, minus)) if is_first => "<sup>+{plus}</sup><sub>−{minus}</sub>"

@@ -95,8 +95,14 @@ fn value(figures: Figures) -> Text {
 
 // Returns `start` and then every part, each padded to its width if it has one.
 fn with_margins(take start: Text, figures: Figures, widths: [Size], style: Style) -> Text {
+  spec medium = medium_of(style.symbols)
+  claim result == start + layout.margins(figures.margins, widths, style.notation, medium)
+
   var text = start
   for at, part in figures.margins {
+    invariant text
+      == old start + layout.margins(figures.margins[..at], widths, style.notation, medium)
+
     bare = margin(part, style)
     text += if widths.get(at) is some(width) { bare.pad_end(width) } else { bare }
   }
@@ -105,6 +111,10 @@ fn with_margins(take start: Text, figures: Figures, widths: [Size], style: Style
 }
 
 fn margin(part: Margin, style: Style) -> Text {
+  claim every is_first: Bool {
+    result == layout.margin(part, is_first, style.notation, medium_of(style.symbols))
+  }
+
   sides = match (style.notation, part.sides) {
     (:plus_minus, :symmetric(both)) => " {style.symbols.plus_minus} {both}"
     (:plus_minus, :lopsided(plus, minus)) => " +{plus}/-{minus}"
