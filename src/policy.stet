@@ -3,6 +3,7 @@
 import big
 import ./exact
 import ./number { Number, Place }
+import ./root { compare }
 import ./total { Total }
 
 pub type DigitCount = u8 where it >= 1
@@ -127,10 +128,25 @@ fn pdg_place(uncertainty: Number) -> Place {
 // The same as `place_for`, for a total. Its first digit isn't known in advance, so this starts at
 // the finest place that it could need, and moves up.
 internal fn Policy.place_for_total(self, total: Total) -> Place? {
+  claim (result is none) == (total.sum() == 0)
+  claim if result is some(place) {
+    not is_too_fine_for_total(self, total.sum(), place)
+      and is_too_fine_for_total(self, total.sum(), place - 1)
+  }
+
   leading = try total.leading_place_of_sides()
   most_digits = if @digits is :significant(count) { count } else { 2 }
   var place: Place = leading - most_digits + 1
+  proof root.compares_alike_at(total.sum(), 2, place - 1, leading)
+  proof root.passes_the_smaller(
+    total.sum(),
+    limit_in_halves(self),
+    2 * big.power(10, most_digits),
+    place - 1,
+  )
   while @has_too_many_digits(total, place) {
+    invariant is_too_fine_for_total(self, total.sum(), place - 1)
+
     place = Place.of(place + 1) else panic("no number has 2^56 digits")
   }
 
@@ -138,20 +154,130 @@ internal fn Policy.place_for_total(self, total: Total) -> Place? {
 }
 
 fn Policy.has_too_many_digits(self, total: Total, place: Place) -> Bool {
+  claim result == is_too_fine_for_total(self, total.sum(), place)
+
   match @digits {
-    :significant(count) => number.digit_count(total.count_at(place, @uncertainty_mode())) > count
+    :significant(count) => {
+      kept = @count_of_total(total, place)
+      proof too_fine_is_too_many(self, kept.value(), total.sum(), place)
+      proof exact.power_grows(count, exact.digit_count(kept.value().abs()) - 1)
+      proof exact.power_grows(exact.digit_count(kept.value().abs()), count)
+      number.digit_count(kept) > count
+    }
     // This is 35.5 units.
     :pdg => total.quarters_at(place).compare(big.Integer.from_int(142)) >= 0
   }
 }
 
+// Rounds a total at `place`, and returns how many units of that place it comes to.
+internal fn Policy.count_of_total(self, total: Total, place: Place) -> big.Integer {
+  claim rounds_total(self, result.value(), total.sum(), place)
+
+  total.count_at(place, @uncertainty_mode())
+}
+
+// Whether `count` units of `place` are what the policy makes of the exact root of `sum`.
+pub spec fn rounds_total(policy: Policy, count: Int, sum: Int, place: Int) -> Bool {
+  if policy.rounds_uncertainty_up {
+    return compare(sum, 2 * (count - 1), place) > 0 and compare(sum, 2 * count, place) <= 0
+  }
+
+  // These compare the root with the ties on either side of `count`.
+  lower = compare(sum, 2 * count - 1, place)
+  upper = compare(sum, 2 * count + 1, place)
+  match policy.ties {
+    :away_from_zero => lower >= 0 and upper < 0
+    :to_even => if count % 2 == 0 { lower >= 0 and upper <= 0 } else { lower > 0 and upper < 0 }
+  }
+}
+
+// The same as `is_too_fine`, for the root of `sum`.
+pub spec fn is_too_fine_for_total(policy: Policy, sum: Int, place: Int) -> Bool {
+  order = compare(sum, limit_in_halves(policy), place)
+  if policy.rounds_uncertainty_up and policy.digits is :significant(_) {
+    order > 0
+  } else {
+    order >= 0
+  }
+}
+
+// Where an uncertainty begins to have too many digits, in half units.
+spec fn limit_in_halves(policy: Policy) -> Int {
+  match policy.digits {
+    :significant(count) => 2 * big.power(10, count)
+      - if policy.rounds_uncertainty_up { 2 } else { 1 }
+    :pdg => 71
+  }
+}
+
+proof fn too_fine_is_too_many(policy: Policy, kept: Int, sum: Int, place: Int) {
+  require rounds_total(policy, kept, sum, place), sum >= 0
+  claim kept >= 0
+  claim if policy.digits is :significant(count) {
+    is_too_fine_for_total(policy, sum, place) == (kept >= big.power(10, count))
+  }
+
+  limit = limit_in_halves(policy)
+  root.passes_the_smaller(sum, limit, 2 * kept - 2, place)
+  root.passes_the_smaller(sum, limit, 2 * kept - 1, place)
+  root.passes_the_smaller(sum, 2 * kept, limit, place)
+  root.passes_the_smaller(sum, 2 * kept + 1, limit, place)
+}
+
 // Returns `place`, or if a side that isn't zero would round to zero there, the first finer place
 // where it doesn't.
 internal fn Policy.place_that_keeps(self, side: Number, place: Place) -> Place {
+  proved require not side.coefficient.negative
+  claim result <= place and not vanishes(self, side, result)
+  claim result == place or vanishes(self, side, result + 1)
+
   mode = @uncertainty_mode()
   if side.coefficient.is_zero() or not side.count_at(place, mode).is_zero() { return place }
 
   // 0.06 still comes to a tenth, but 0.04 needs its own first digit.
   leading = side.leading_place()
+  prove not vanishes(self, side, leading) and vanishes(self, side, place)
   if side.count_at(leading + 1, mode).is_zero() { leading } else { leading + 1 }
+}
+
+// Whether a side that isn't zero would round to zero at `place`.
+pub spec fn vanishes(policy: Policy, side: Number, place: Int) -> Bool {
+  side.coefficient.value() > 0 and rounds_side(policy, 0, side, place)
+}
+
+pub proof fn vanishes_at_a_coarser_place(policy: Policy, side: Number, fine: Int, coarse: Int) {
+  about vanishes(policy, side, fine), vanishes(policy, side, coarse)
+
+  require fine <= coarse
+
+  claim if vanishes(policy, side, fine) { vanishes(policy, side, coarse) }
+
+  exact.power_grows(side.exponent - coarse, side.exponent - fine)
+  exact.power_grows(fine - side.exponent, coarse - side.exponent)
+}
+
+pub proof fn finer_is_too_fine_for_total(policy: Policy, sum: Int, fine: Int, coarse: Int) {
+  about is_too_fine_for_total(policy, sum, fine), is_too_fine_for_total(policy, sum, coarse)
+
+  require root.finest_place <= fine <= coarse
+
+  claim if is_too_fine_for_total(policy, sum, coarse) { is_too_fine_for_total(policy, sum, fine) }
+
+  root.finer_place_is_passed(sum, limit_in_halves(policy), fine, coarse)
+}
+
+// A total that ends no higher than its own place has all its digits, and at that place no more.
+pub proof fn total_has_its_digits(policy: Policy, kept: Int, sum: Int, place: Place) {
+  require rounds_total(policy, kept, sum, place), sum >= 0
+  require sum == 0 or is_too_fine_for_total(policy, sum, place - 1)
+  claim kept >= 0 and (kept > 0) == (sum > 0)
+  claim if sum > 0 and policy.digits is :significant(count) {
+    kept >= big.power(10, count - 1)
+      and (is_too_fine_for_total(policy, sum, place) or kept < big.power(10, count))
+  }
+
+  too_fine_is_too_many(policy, kept, sum, place)
+  halves = if policy.rounds_uncertainty_up { 2 * kept } else { 2 * kept + 1 }
+  root.compares_alike_at(sum, halves, place - 1, place)
+  root.passes_the_smaller(sum, 10 * halves, limit_in_halves(policy), place - 1)
 }
