@@ -39,6 +39,14 @@ pub fn Column.of_totals(
   policy: Policy = Policy {},
   style: Style = Style {},
 ) -> Column {
+  claim result.style == style and result.exponent() == result.scale.exponent
+  claim result.rows.size == measurements.size
+  claim every at, row in result.rows { row == measurements[at].round_total(policy) }
+  claim every at, row in result.rows { row.is_total_of(measurements[at], policy) }
+  claim scale.obeys(result.exponent(), style.exponent)
+  claim style.exponent is :fixed(_)
+    or every row in result.rows { scale.needs_no_padding(row, result.exponent()) }
+
   rows = measurements.map(measurement => measurement.round_total(policy))
   Column { scale: Scale.shared_by(rows, style), rows, style }
 }

@@ -3,6 +3,7 @@
 import ./number { Number, Problem }
 import ./part { Part, PartsProblem }
 import ./policy { Policy }
+import ./root
 import ./rounded { Rounded }
 import ./total { Total }
 
@@ -23,7 +24,11 @@ pub Measurement is Equal
 pub fn Measurement.new(value: Number, uncertainty: Number) -> Measurement fails Problem {
   claim fails == uncertainty.coefficient.negative
   claim if succeeds {
-    result.value == value and result.plus == uncertainty and result.minus == uncertainty
+    result.value == value
+      and result.plus == uncertainty
+      and result.minus == uncertainty
+      and result.label == ""
+      and result.later_parts.size == 0
   }
 
   Measurement.lopsided(value, uncertainty, uncertainty)
@@ -34,7 +39,11 @@ pub fn Measurement.lopsided(value: Number, plus: Number, minus: Number) -> Measu
     fails Problem {
   claim fails == (plus.coefficient.negative or minus.coefficient.negative)
   claim if succeeds {
-    result.value == value and result.plus == plus and result.minus == minus
+    result.value == value
+      and result.plus == plus
+      and result.minus == minus
+      and result.label == ""
+      and result.later_parts.size == 0
   }
 
   // In some fields a negative side means that both shifts point the same way, so dropping its sign
@@ -60,9 +69,17 @@ pub fn Measurement.of_floats(value: F64, uncertainty: F64) -> Measurement fails 
 
 // Returns `value` with an uncertainty of one or more parts, which are written in this order.
 pub fn Measurement.of_parts(value: Number, parts: [Part]) -> Measurement fails PartsProblem {
+  claim fails == (parts.size == 0 or repeats_a_label(parts))
+  claim if succeeds { result.value == value and result.all_parts() == parts }
+
   first = parts.first() else fail :no_parts
   var labels = Set<Text>()
-  for part in parts {
+  for at, part in parts {
+    invariant not repeats_a_label(parts[..at])
+    invariant every label: Text {
+      labels.has(label) == (label != "" and any done in parts[..at] { done.label == label })
+    }
+
     if part.label.is_empty() { continue }
     if not labels.add(part.label) { fail :repeated_label(part.label) }
   }
@@ -78,11 +95,15 @@ pub fn Measurement.of_parts(value: Number, parts: [Part]) -> Measurement fails P
 
 // Returns each part of the uncertainty, in order.
 pub fn Measurement.parts(self) -> List<Part> {
+  claim result == @all_parts()
+
   [Part.of_checked(@plus, @minus, @label)] + @later_parts
 }
 
 // Returns the totals of the upper sides and of the lower sides.
 internal fn Measurement.totals(self) -> (Total, Total) {
+  claim result.0.sum() == @upper_squares() and result.1.sum() == @lower_squares()
+
   parts = @parts()
   (Total(parts.map(part => part.plus)), Total(parts.map(part => part.minus)))
 }
@@ -93,10 +114,7 @@ pub fn Measurement.round(self, policy: Policy = Policy {}) -> Rounded {
   claim result.is_rounding_of(self, policy)
 
   // An exact zero may be written without its decimals, so nothing else may round to one.
-  claim result.is_exact_zero()
-    == (@value.coefficient.is_zero()
-      and @plus.coefficient.is_zero()
-      and @minus.coefficient.is_zero())
+  claim result.is_exact_zero() == (@value.coefficient.is_zero() and @is_exact())
 
   Rounded(self, policy)
 }
@@ -105,5 +123,39 @@ pub fn Measurement.round(self, policy: Policy = Policy {}) -> Rounded {
 // place. Each side is the square root of the sum of their squares, which assumes independent
 // sources.
 pub fn Measurement.round_total(self, policy: Policy = Policy {}) -> Rounded {
+  claim result.is_total_of(self, policy)
+  claim result.is_exact_zero() == (@value.coefficient.is_zero() and @is_exact())
+
   Rounded.of_total(self, policy)
+}
+
+// The same as `parts`, for claims.
+pub spec fn Measurement.all_parts(self) -> [Part] {
+  [Part.of_checked(@plus, @minus, @label)] + @later_parts
+}
+
+internal spec fn Measurement.is_exact(self) -> Bool {
+  every part in @all_parts() {
+    part.plus.coefficient.value() == 0 and part.minus.coefficient.value() == 0
+  }
+}
+
+internal spec fn Measurement.upper_squares(self) -> Int {
+  claim result >= 0
+  claim (result > 0) == any part in @all_parts() { part.plus.coefficient.value() > 0 }
+
+  root.squares(@all_parts().map(part => part.plus))
+}
+
+internal spec fn Measurement.lower_squares(self) -> Int {
+  claim result >= 0
+  claim (result > 0) == any part in @all_parts() { part.minus.coefficient.value() > 0 }
+
+  root.squares(@all_parts().map(part => part.minus))
+}
+
+spec fn repeats_a_label(parts: [Part]) -> Bool {
+  any at, part in parts {
+    part.label != "" and any earlier in parts[..at] { earlier.label == part.label }
+  }
 }

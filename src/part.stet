@@ -47,6 +47,7 @@ pub fn Part.lopsided(plus: Number, minus: Number, label: Str = "") -> Part fails
 // The same, for sides that have been checked.
 internal fn Part.of_checked(plus: Number, minus: Number, label: Str) -> Part {
   proved require not plus.coefficient.negative and not minus.coefficient.negative
+  claim result.plus == plus and result.minus == minus and result.label == label
 
   Part { plus, minus, label }
 }

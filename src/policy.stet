@@ -87,6 +87,8 @@ internal fn Policy.place_for(self, uncertainty: Number) -> Place? {
     kept >= 1 and if @digits is :significant(count) { exact.has_digits(kept, count) }
   }
 
+  claim if result is some(place) { not vanishes(self, uncertainty, place) }
+
   // It's the finest place that the policy allows, so 0.0994 doesn't become 0.10.
   claim if result is some(place) {
     not is_too_fine(self, uncertainty, place) and is_too_fine(self, uncertainty, place - 1)
@@ -169,7 +171,18 @@ fn Policy.has_too_many_digits(self, total: Total, place: Place) -> Bool {
   }
 }
 
-// Rounds a total at `place`, and returns how many units of that place it comes to.
+// Rounds one side of an uncertainty at `place`, and returns how many units of that place it comes
+// to.
+internal fn Policy.count_of(self, side: Number, place: Place) -> big.Integer {
+  proved require not side.coefficient.negative
+  claim result.value() == exact.units(side, place, @uncertainty_mode())
+  claim rounds_side(self, result.value(), side, place)
+  claim (result.value() > 0) == (side.coefficient.value() > 0 and not vanishes(self, side, place))
+
+  side.count_at(place, @uncertainty_mode())
+}
+
+// The same, for a total.
 internal fn Policy.count_of_total(self, total: Total, place: Place) -> big.Integer {
   claim rounds_total(self, result.value(), total.sum(), place)
 
@@ -231,13 +244,12 @@ internal fn Policy.place_that_keeps(self, side: Number, place: Place) -> Place {
   claim result <= place and not vanishes(self, side, result)
   claim result == place or vanishes(self, side, result + 1)
 
-  mode = @uncertainty_mode()
-  if side.coefficient.is_zero() or not side.count_at(place, mode).is_zero() { return place }
+  if side.coefficient.is_zero() or not @count_of(side, place).is_zero() { return place }
 
   // 0.06 still comes to a tenth, but 0.04 needs its own first digit.
   leading = side.leading_place()
   prove not vanishes(self, side, leading) and vanishes(self, side, place)
-  if side.count_at(leading + 1, mode).is_zero() { leading } else { leading + 1 }
+  if @count_of(side, leading + 1).is_zero() { leading } else { leading + 1 }
 }
 
 // Whether a side that isn't zero would round to zero at `place`.

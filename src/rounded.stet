@@ -7,8 +7,12 @@ import ./html
 import ./layout { is_quantity, medium_of }
 import ./measurement { Measurement }
 import ./number { Place }
+import ./part { Part }
 import ./plain
-import ./policy { Policy, is_nearest, is_too_fine, rounds_side }
+import ./policy {
+  Policy, is_nearest, is_too_fine, is_too_fine_for_total, rounds_side, rounds_total,
+  total_has_its_digits, vanishes,
+}
 import ./scale { Scale }
 import ./style { Style }
 
@@ -83,46 +87,64 @@ internal spec fn Rounded.is_exact_zero(self) -> Bool {
 internal fn Rounded.new(measurement: Measurement, policy: Policy) -> Rounded {
   claim result.is_rounding_of(measurement, policy)
 
-  place = last_place(measurement, policy)
-  mode = policy.uncertainty_mode()
+  // One part is its own total, and needs no square root.
+  place = if measurement.later_parts.is_empty() {
+    finer_of(policy.place_for(measurement.plus), policy.place_for(measurement.minus), measurement)
+  } else {
+    place_of_parts(measurement, policy)
+  }
+
+  prove not loses_a_side(measurement.all_parts(), policy, place)
+  prove every at in 0..measurement.later_parts.size {
+    measurement.later_parts[at] == measurement.all_parts()[at + 1]
+  }
+
   Rounded {
     place,
     value: measurement.value.count_at(place, policy.ties.mode),
-    plus: measurement.plus.count_at(place, mode),
-    minus: measurement.minus.count_at(place, mode),
+    plus: policy.count_of(measurement.plus, place),
+    minus: policy.count_of(measurement.minus, place),
     label: measurement.label,
     later_parts: measurement.later_parts.map(part => RoundedPart {
-      plus: part.plus.count_at(place, mode),
-      minus: part.minus.count_at(place, mode),
+      plus: policy.count_of(part.plus, place),
+      minus: policy.count_of(part.minus, place),
       label: part.label,
     }),
   }
 }
 
 internal fn Rounded.of_total(measurement: Measurement, policy: Policy) -> Rounded {
-  (plus, minus) = measurement.totals()
-  place = finer_of(policy.place_for_total(plus), policy.place_for_total(minus), measurement)
-  Rounded {
-    place,
-    value: measurement.value.count_at(place, policy.ties.mode),
-    plus: plus.count_at(place, policy.uncertainty_mode()),
-    minus: minus.count_at(place, policy.uncertainty_mode()),
-  }
+  claim result.is_total_of(measurement, policy)
+
+  (upper, lower) = measurement.totals()
+  place = finer_of(policy.place_for_total(upper), policy.place_for_total(lower), measurement)
+  plus = policy.count_of_total(upper, place)
+  minus = policy.count_of_total(lower, place)
+  proof total_has_its_digits(policy, plus.value(), upper.sum(), place)
+  proof total_has_its_digits(policy, minus.value(), lower.sum(), place)
+  Rounded { place, value: measurement.value.count_at(place, policy.ties.mode), plus, minus }
 }
 
-fn last_place(measurement: Measurement, policy: Policy) -> Place {
-  // One part is its own total, and needs no square root.
-  if measurement.later_parts.is_empty() {
-    return finer_of(
-      policy.place_for(measurement.plus),
-      policy.place_for(measurement.minus),
-      measurement,
-    )
+// Returns the total's place, or the first finer one at which no part vanishes.
+fn place_of_parts(measurement: Measurement, policy: Policy) -> Place {
+  claim if measurement.is_exact() {
+    result == measurement.value.exponent
+  } else {
+    is_fine_enough_for_totals(measurement, policy, result)
+      and (suits_a_total(measurement, policy, result)
+        or loses_a_side(measurement.all_parts(), policy, result + 1))
   }
 
-  (plus, minus) = measurement.totals()
-  var place = finer_of(policy.place_for_total(plus), policy.place_for_total(minus), measurement)
-  for part in measurement.parts() {
+  claim not loses_a_side(measurement.all_parts(), policy, result)
+
+  (upper, lower) = measurement.totals()
+  total_place = finer_of(policy.place_for_total(upper), policy.place_for_total(lower), measurement)
+  parts = measurement.parts()
+  var place = total_place
+  for at, part in parts {
+    invariant place <= total_place and not loses_a_side(parts[..at], policy, place)
+    invariant place == total_place or loses_a_side(parts, policy, place + 1)
+
     place = policy.place_that_keeps(part.plus, place)
     place = policy.place_that_keeps(part.minus, place)
   }
@@ -140,25 +162,47 @@ fn finer_of(upper: Place?, lower: Place?, measurement: Measurement) -> Place {
   }
 }
 
-// All that rounding promises.
+// All that rounding promises, when the parts are written.
 internal spec fn Rounded.is_rounding_of(self, measurement: Measurement, policy: Policy) -> Bool {
-  @is_rounded_once(measurement, policy)
-    and @keeps_each_side(measurement)
-    and @has_digits_of(policy)
-    and @ends_where_it_should(measurement, policy)
-}
-
-// All three are the caller's numbers, rounded once at the same place.
-spec fn Rounded.is_rounded_once(self, measurement: Measurement, policy: Policy) -> Bool {
+  parts = @all_parts()
+  given = measurement.all_parts()
   is_nearest(@value.value(), measurement.value, @place, policy.ties)
-    and rounds_side(policy, @plus.value(), measurement.plus, @place)
-    and rounds_side(policy, @minus.value(), measurement.minus, @place)
+    and parts.size == given.size
+    and (every at, part in parts { part.is_rounding_of(given[at], policy, @place) })
+    and if given.size == 1 {
+      @has_digits_of(policy) and @ends_where_it_should(measurement, policy)
+    } else {
+      @ends_where_parts_should(measurement, policy)
+    }
 }
 
-// No uncertainty is lost or invented.
-spec fn Rounded.keeps_each_side(self, measurement: Measurement) -> Bool {
-  (@plus.value() > 0) == (measurement.plus.coefficient.value() > 0)
-    and (@minus.value() > 0) == (measurement.minus.coefficient.value() > 0)
+// Both sides are the caller's numbers, rounded once at `place`, under the caller's label. No
+// uncertainty is lost or invented.
+spec fn RoundedPart.is_rounding_of(self, given: Part, policy: Policy, place: Int) -> Bool {
+  @label == given.label
+    and rounds_side(policy, @plus.value(), given.plus, place)
+    and rounds_side(policy, @minus.value(), given.minus, place)
+    and (@plus.value() > 0) == (given.plus.coefficient.value() > 0)
+    and (@minus.value() > 0) == (given.minus.coefficient.value() > 0)
+}
+
+// All that rounding promises, when only the total is written.
+internal spec fn Rounded.is_total_of(self, measurement: Measurement, policy: Policy) -> Bool {
+  given = measurement.all_parts()
+  @later_parts.size == 0
+    and @label == ""
+    and is_nearest(@value.value(), measurement.value, @place, policy.ties)
+    and rounds_total(policy, @plus.value(), measurement.upper_squares(), @place)
+    and rounds_total(policy, @minus.value(), measurement.lower_squares(), @place)
+    and (@plus.value() > 0) == (any part in given { part.plus.coefficient.value() > 0 })
+    and (@minus.value() > 0) == (any part in given { part.minus.coefficient.value() > 0 })
+    and @has_digits_of(policy)
+    and if measurement.is_exact() {
+      @ends_as_given(measurement)
+    } else {
+      is_fine_enough_for_totals(measurement, policy, @place)
+        and suits_a_total(measurement, policy, @place)
+    }
 }
 
 // The smaller side that isn't zero has exactly the digits that were asked for.
@@ -173,10 +217,42 @@ spec fn Rounded.has_digits_of(self, policy: Policy) -> Bool {
 spec fn Rounded.ends_where_it_should(self, measurement: Measurement, policy: Policy) -> Bool {
   sides = [measurement.plus, measurement.minus].filter(side => side.coefficient.value() > 0)
   if sides.size == 0 {
-    @place == measurement.value.exponent and @value.value() == measurement.value.coefficient.value()
+    @ends_as_given(measurement)
   } else {
     (every side in sides { is_too_fine(policy, side, @place - 1) })
       and any side in sides { not is_too_fine(policy, side, @place) }
+  }
+}
+
+// Several parts end where their total does, or finer only if one would vanish a place higher.
+spec fn Rounded.ends_where_parts_should(self, measurement: Measurement, policy: Policy) -> Bool {
+  if measurement.is_exact() { return @ends_as_given(measurement) }
+  is_fine_enough_for_totals(measurement, policy, @place)
+    and (suits_a_total(measurement, policy, @place)
+      or loses_a_side(measurement.all_parts(), policy, @place + 1))
+}
+
+spec fn Rounded.ends_as_given(self, measurement: Measurement) -> Bool {
+  @place == measurement.value.exponent and @value.value() == measurement.value.coefficient.value()
+}
+
+// Whether neither side of the total could keep another digit.
+spec fn is_fine_enough_for_totals(measurement: Measurement, policy: Policy, place: Int) -> Bool {
+  (upper, lower) = (measurement.upper_squares(), measurement.lower_squares())
+  (upper == 0 or is_too_fine_for_total(policy, upper, place - 1))
+    and (lower == 0 or is_too_fine_for_total(policy, lower, place - 1))
+}
+
+// Whether a side of the total that isn't zero has no more digits than the policy keeps.
+spec fn suits_a_total(measurement: Measurement, policy: Policy, place: Int) -> Bool {
+  (upper, lower) = (measurement.upper_squares(), measurement.lower_squares())
+  (upper > 0 and not is_too_fine_for_total(policy, upper, place))
+    or (lower > 0 and not is_too_fine_for_total(policy, lower, place))
+}
+
+spec fn loses_a_side(parts: [Part], policy: Policy, place: Int) -> Bool {
+  any part in parts {
+    vanishes(policy, part.plus, place) or vanishes(policy, part.minus, place)
   }
 }
 
