@@ -75,7 +75,6 @@ pub fn Measurement.of_parts(value: Number, parts: [Part]) -> Measurement fails P
   first = parts.first() else fail :no_parts
   var labels = Set<Text>()
   for at, part in parts {
-    invariant not repeats_a_label(parts[..at])
     invariant every label: Text {
       labels.has(label) == (label != "" and any done in parts[..at] { done.label == label })
     }

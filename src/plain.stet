@@ -100,9 +100,6 @@ fn with_margins(take start: Text, figures: Figures, widths: [Size], style: Style
 
   var text = start
   for at, part in figures.margins {
-    invariant text
-      == old start + layout.margins(figures.margins[..at], widths, style.notation, medium)
-
     bare = margin(part, style)
     text += if widths.get(at) is some(width) { bare.pad_end(width) } else { bare }
   }

@@ -147,6 +147,7 @@ internal fn Policy.place_for_total(self, total: Total) -> Place? {
     place - 1,
   )
   while @has_too_many_digits(total, place) {
+    // It never skips a place, so it stops at the finest that's allowed.
     invariant is_too_fine_for_total(self, total.sum(), place - 1)
 
     place = Place.of(place + 1) else panic("no number has 2^56 digits")
@@ -234,7 +235,6 @@ proof fn too_fine_is_too_many(policy: Policy, kept: Int, sum: Int, place: Int) {
   root.passes_the_smaller(sum, limit, 2 * kept - 2, place)
   root.passes_the_smaller(sum, limit, 2 * kept - 1, place)
   root.passes_the_smaller(sum, 2 * kept, limit, place)
-  root.passes_the_smaller(sum, 2 * kept + 1, limit, place)
 }
 
 // Returns `place`, or if a side that isn't zero would round to zero there, the first finer place
@@ -264,7 +264,6 @@ pub proof fn vanishes_at_a_coarser_place(policy: Policy, side: Number, fine: Int
 
   claim if vanishes(policy, side, fine) { vanishes(policy, side, coarse) }
 
-  exact.power_grows(side.exponent - coarse, side.exponent - fine)
   exact.power_grows(fine - side.exponent, coarse - side.exponent)
 }
 

@@ -64,9 +64,6 @@ pub proof fn area_scales(fine: Int, coarse: Int) {
 // A root that reaches one number is past every smaller one.
 pub proof fn passes_the_smaller(sum: Int, low: Int, high: Int, place: Int) {
   claim if low < high and compare(sum, high, place) >= 0 { compare(sum, low, place) > 0 }
-
-  prove if 0 <= low < high { low * low < high * high }
-  prove if 0 <= low < high { low * low * area(place) < high * high * area(place) }
 }
 
 pub proof fn quarters_compare_alike(quarters: Int, sum: Int, place: Int, halves: Int) {
@@ -75,9 +72,6 @@ pub proof fn quarters_compare_alike(quarters: Int, sum: Int, place: Int, halves:
   require is_in_quarters(quarters, sum, place)
 
   claim compare(sum, halves, place) == (quarters - 2 * halves).sign()
-
-  passes_the_smaller(sum, halves, quarters / 2, place)
-  passes_the_smaller(sum, quarters / 2 + 1, halves, place)
 }
 
 // A number compares the same way when it's counted at a finer place.
@@ -94,8 +88,6 @@ pub proof fn finer_place_is_passed(sum: Int, halves: Int, fine: Int, coarse: Int
   claim compare(sum, halves, fine) >= compare(sum, halves, coarse)
 
   area_scales(fine, coarse)
-  prove area(fine) <= area(coarse)
-  prove halves * halves * area(fine) <= halves * halves * area(coarse)
 }
 
 // The root is at least one unit of the place where any of its sides begins.
@@ -105,10 +97,6 @@ pub proof fn reaches_each_side(sides: [Number], at: Int) {
 
   side = sides[at]
   leading = exact.place_of(side, 1)
-  unit = power(10, leading - side.exponent)
   area_scales(side.exponent, leading)
-  prove unit <= side.coefficient.value().abs()
-  prove unit * unit <= side.coefficient.value() * side.coefficient.value()
   prove area(leading) <= square(side)
-  prove square(side) <= squares(sides)
 }

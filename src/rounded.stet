@@ -143,6 +143,8 @@ fn place_of_parts(measurement: Measurement, policy: Policy) -> Place {
   var place = total_place
   for at, part in parts {
     invariant place <= total_place and not loses_a_side(parts[..at], policy, place)
+
+    // It only ever moves as far as some side needs.
     invariant place == total_place or loses_a_side(parts, policy, place + 1)
 
     place = policy.place_that_keeps(part.plus, place)

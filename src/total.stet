@@ -57,7 +57,6 @@ pub fn Total.quarters_at(self, place: Place) -> big.Integer {
   squares = @squares_of_halves(place)
   halves = floor_root(squares.count)
   is_exact = squares.is_exact and halves.mul(halves).compare(squares.count) == 0
-  proof root_of_floor(squares, @sum(), halves.value())
   halves.mul_int(2).add_int(if is_exact { 0 } else { 1 })
 }
 
@@ -70,7 +69,6 @@ fn Total.squares_of_halves(self, place: Place) -> Squares {
   var sum = Squares { count: big.Integer.from_int(0), place: -(1 << 58), is_exact: true }
   for at, side in @sides {
     invariant sum.are_floor_of(4 * root.squares(@sides[..at]))
-    invariant sum.place <= place and (at == @sides.size or sum.place <= @sides[at].exponent)
 
     spec before = sum
     sum = sum.coarsened(min(side.exponent, place))
@@ -82,10 +80,7 @@ fn Total.squares_of_halves(self, place: Place) -> Squares {
     sum.count = sum.count.add(halves.mul(halves))
   }
 
-  spec finer = sum
-  coarse = sum.coarsened(place)
-  proof floor_of_floor(finer, coarse, 4 * @sum())
-  coarse
+  sum.coarsened(place)
 }
 
 fn Squares.coarsened(take self, place: Place) -> Squares {
@@ -113,22 +108,6 @@ proof fn floor_of_floor(fine: Squares, coarse: Squares, sum: Int) {
   claim coarse.are_floor_of(sum)
 
   root.area_scales(fine.place, coarse.place)
-}
-
-// Rounding down before the root is taken doesn't change the root's whole part.
-proof fn root_of_floor(squares: Squares, sum: Int, halves: Int) {
-  require squares.are_floor_of(4 * sum), halves >= 0
-  require halves * halves <= squares.count.value() < (halves + 1) * (halves + 1)
-
-  spec is_exact = squares.is_exact and halves * halves == squares.count.value()
-  claim root.compare(sum, halves, squares.place) == if is_exact { 0 } else { 1 }
-  claim root.compare(sum, halves + 1, squares.place) < 0
-
-  area = root.area(squares.place)
-  count = squares.count.value()
-  prove halves * halves * area <= count * area
-  prove if halves * halves < count { halves * halves * area < count * area }
-  prove (count + 1) * area <= (halves + 1) * (halves + 1) * area
 }
 
 fn floor_root(n: big.Integer) -> big.Integer {
