@@ -1,7 +1,7 @@
 # Notes
 
 ## Open questions
-None.
+- Programs must keep working unchanged, but a `Measurement` and a `Rounded` now hold parts. So a pattern that takes one apart, such as `Measurement { value, plus, minus } = m`, needs a `..` before it compiles again. Reading the fields is unaffected. Only a second set of types for measurements with parts, their roundings and their columns would avoid that. Is the `..` acceptable?
 
 ## Rules that must always hold
 1. My value and all the parts of its uncertainty end at the same decimal place, even when rounding carries into a new digit.
@@ -25,6 +25,7 @@ None.
 - A measurement needs at least one part, and no two may have the same label. An empty label is no label. Labels are compared and written exactly as given, so `stat`, `Stat` and `stat ` all differ.
 - In HTML's plus-minus notation, a no-break space precedes each lopsided part but the first. A label is escaped, and any spaces of its own stay as they are.
 - In plus-minus text cells, each part starts after the widest of the parts before it in any row. Widths count Unicode code points. Parenthesized cells have no spaces between parts.
+- The `plus` and `minus` of a measurement with several parts are those of its first part.
 - A side that's zero is written as zero, as in `25.000 +0.021/-0.000`. Two sides that round alike are written once, with ±.
 - A value that rounds to zero has no minus sign.
 - A float counts as the decimal that it prints as, so 2.675 is a tie.

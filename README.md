@@ -1,12 +1,12 @@
 # uncertainty
 
-A Stet package that writes measurements with only the digits that they support. It rounds the uncertainty first, ends the value at the same decimal place, and chooses an exponent or a metric prefix. The arithmetic is exact and decimal. It writes plain text or HTML, for one value or a column of them.
+A Stet package that writes measurements with only the digits that they support. It rounds the uncertainty first, ends the value at the same decimal place, and chooses an exponent or a metric prefix. The arithmetic is exact and decimal. It writes plain text or HTML, for one value or a column of them. An uncertainty may have several labelled parts, which are written one by one or as their total.
 
 ## Getting started
 Add it to your program with `stet add DIR lab/uncertainty`, where DIR is this folder. It builds HTML, so put the line `  may use Html` below its entry in your package.stet.
 
 ```stet
-import lab/uncertainty { Column, Measurement, Policy, Style }
+import lab/uncertainty { Column, Measurement, Number, Part, Policy, Style }
 
 fn main() {
   gravity = Measurement.parse("9.81264", "0.0296").round()
@@ -17,6 +17,11 @@ fn main() {
   style = Style { exponent: :prefix, unit: "eV" }
   Console.print(mass.to_text(style))  // (125.1 +0.4/-1.0) GeV
   Console.print(mass.to_html(style).text())  // (125.1<sup>+0.4</sup><sub>−1.0</sub>)&nbsp;GeV
+
+  parts = [Part.parse("0.1123", label: "stat"), Part.parse("0.0794", label: "syst")]
+  higgs = Measurement.of_parts(Number.parse("125.3812"), parts)
+  Console.print(higgs.round().to_text())  // 125.38 ± 0.11 (stat) ± 0.08 (syst)
+  Console.print(higgs.round_total().to_text())  // 125.38 ± 0.14
 
   lengths = [Measurement.of_floats(3.21e-7, 4e-9), Measurement.of_floats(1.2345e-5, 1.1e-7)]
   column = Column(lengths, style: Style { exponent: :engineering, unit: "m" })
@@ -34,11 +39,23 @@ demo/main.stet is a longer example.
 |-|-|
 | Make a measurement | `Measurement.parse(value, uncertainty)`, `.parse_lopsided(value, plus, minus)` or `.of_floats(value, uncertainty)` |
 | Make one from any mix of numbers | `Measurement(value, uncertainty)` or `.lopsided(value, plus, minus)`, with `Number.parse("1.50")`, `Number.of_float(1.5)` or `Number(150, -2)` |
+| Make a part of an uncertainty | `Part.parse(uncertainty)`, `.parse_lopsided(plus, minus)` or `.of_float(uncertainty)`, or from numbers `Part(uncertainty)` or `.lopsided(plus, minus)`. Each may also have a `label:` |
+| Make a measurement from parts | `Measurement.of_parts(value, parts)`, where the value is a `Number` |
 | Round it, and write it | `.round(policy)`, and then `.to_text(style)` or `.to_html(style)` |
 | Share an exponent | `Column(measurements, policy, style)`, and then `.texts()` or `.htmls()` for each row in full |
+| Write only the total of the parts | `.round_total(policy)` in place of `.round`, or `Column.of_totals(measurements, policy, style)` |
 | Put that exponent in a table's heading | `.text_heading()` and `.text_cells()`, or `.html_heading()` and `.html_cells()` |
 
-Making a number or a measurement fails with a `Problem` for text that isn't a decimal number, a float that isn't finite, or a negative uncertainty. It also fails for text that would have more than 5,000 digits when written out in full, such as `1e5000`, unless you pass a larger `max_digits` to `Number.parse`. Rounding and writing can't fail.
+Making a number, a part or a measurement fails with a `Problem` for text that isn't a decimal number, a float that isn't finite, or a negative uncertainty. It also fails for text that would have more than 5,000 digits when written out in full, such as `1e5000`, unless you pass a larger `max_digits` to `Number.parse`. `Measurement.of_parts` fails with a `PartsProblem` if there are no parts, or two have the same label. Rounding and writing can't fail.
+
+## Parts and their total
+The total's upper side is the square root of the sum of the squares of the parts' upper sides, and its lower side is found likewise. **This assumes that the sources are independent.** If they're correlated, work out the total yourself.
+
+- Your policy for digits applies to the total. The value and every part end where it does, so a part may show fewer digits than you asked for.
+- If a part would round to zero there, they all end at the first finer place where none does, as in `512.35 ± 12.30 ± 0.04`.
+- Parenthesized notation leaves the labels out, as in `125.38(11)(8)`.
+- A column's rows may have different parts. In plus-minus text cells, the first parts line up, and so do the second, and so on.
+- To read the numbers back, call `.parts()` on a `Measurement` or a `Rounded`. Their `plus` and `minus` are only the first part's, unless the `Rounded` is a total.
 
 ## Options
 The first choice in each row is the default.
@@ -66,33 +83,36 @@ These are proved for every input.
 
 **Reading**
 - `Number.parse` keeps the sign, the exponent and every digit that std's `decimal.split` finds in your text. It refuses only text that isn't a decimal number, or that would have more than `max_digits` digits in full.
-- `Measurement(…)` and `.lopsided` keep your numbers as they are, and refuse only a negative uncertainty.
+- `Measurement(…)`, `Part(…)` and their `.lopsided` keep your numbers and any label as they are, and refuse only a negative uncertainty.
+- `Measurement.of_parts` keeps your value and every part, in order. It refuses only an empty list, or two parts with the same label that isn't empty.
 
 **Rounding,** alone or in a column
-- The value and both sides of its uncertainty are your numbers, each rounded once, at the same decimal place.
+- The value and both sides of each part are your numbers, each rounded once, at the same decimal place. Every part keeps its turn and its label.
+- Each side of a total is the exact root of the sum of the squares of your unrounded sides, rounded once at the value's place. A total has no label.
 - Each goes to the nearest, and a tie goes the way that you chose. With `rounds_uncertainty_up`, a side is never understated, and is less than one unit of that place too high.
-- An uncertainty that isn't zero never rounds to zero.
-- The place is the finest that your policy allows. With `:significant(n)`, the uncertainty (or its smaller nonzero side) has exactly n digits, even after a carry. With `:pdg`, it goes from two digits to one at 355.
+- A side of a part or of a total that isn't zero never rounds to zero.
+- For one part or a total, the place is the finest that your policy allows. With `:significant(n)`, the uncertainty (or its smaller nonzero side) has exactly n digits, even after a carry. With `:pdg`, it goes from two digits to one at 355.
+- Several parts end where their total does, or if a nonzero side would round to zero there, at the first finer place where none does.
 - A value with no uncertainty ends where you ended it, with the same digits.
-- The result is an exact zero if you gave the value and both sides as zero, and never otherwise.
+- The result is an exact zero if you gave the value and every side as zero, and never otherwise.
 
 **Writing,** as Unicode, ASCII or HTML
-- The output has the rounded numbers in the notation that you chose, with their signs and trailing zeros, and they end at the same place. Then comes your unit, which is escaped in HTML. src/layout.stet gives each form.
-- The one exception is an exact zero under an exponent other than 0, written out or as a prefix. Its value and its uncertainty are each just `0`.
+- The output has the rounded numbers in the notation that you chose, with their signs and trailing zeros, and they end at the same place. Every part is there, in order, and in plus-minus notation has its own label. Then comes your unit. Labels and the unit are escaped in HTML. src/layout.stet gives each form.
+- The one exception is an exact zero under an exponent other than 0, written out or as a prefix. Its value and each of its parts are just `0`.
 - The exponent that's written, or that the prefix stands for, is the one that those digits were made for.
 - An exponent that's chosen for you never calls for zeros that weren't measured. An engineering exponent is a multiple of three, a fixed one is obeyed, and there's no prefix unless you ask for one.
 - A prefix is never written without a unit.
-- A column's rows, cells and heading all use one exponent or prefix, which is the one that `.exponent()` returns. Lining up the cells only adds spaces, and none inside a number.
+- A column's rows, cells and heading all use one exponent or prefix, which is the one that `.exponent()` returns. Lining up the cells only adds spaces, and none inside a number or a label.
 
-The proofs take the claims of std and `big` as given. They cover the calls that return, so they don't limit time or memory. The output has a digit for each place, so it can run to gigabytes if you use `Number(…)` to put a value billions of places above its uncertainty, or choose a `:fixed(n)` that far away.
+The proofs take the claims of std and `big` as given. They cover the calls that return, so they don't limit time or memory. The output has a digit for each place, so it can run to gigabytes if you use `Number(…)` to put a value billions of places above a part of its uncertainty, or one part that far above another that's written, or choose a `:fixed(n)` that far away.
 
 These are only tested:
-- Which text counts as a decimal number, reading floats, and that `Measurement.parse`, `.parse_lopsided` and `.of_floats` pass each number on.
+- Which text counts as a decimal number, reading floats, and that `Measurement.parse`, `.parse_lopsided` and `.of_floats`, and the same calls of `Part`, pass each number and label on.
 - Which of the allowed exponents is chosen, and that with no unit `:prefix` chooses the same one as `:engineering`.
 - Which units take a prefix, and that they get one. The proofs treat a unit as plain text, so they don't show that `km` is safe and `km²` isn't.
-- That cells line up, that no number has a needless leading zero, and that two sides that round alike are written once.
-- That `"{rounded}"` is the same as `.to_text()`, and the wording of a `Problem`.
+- That cells and their parts line up, that no number has a needless leading zero, and that two sides that round alike are written once.
+- That `"{rounded}"` is the same as `.to_text()`, which `Problem` or `PartsProblem` you get, and its wording.
 
 Besides examples, the tests read each kind of output back, and compare it with a separate, slow model.
 
-Three assumptions are checked at run time, and would panic: that a power of ten isn't zero, that digits which were just checked can be read, and that no number has 2^56 digits.
+Four assumptions are checked at run time, and would panic: that a power of ten or another fixed divisor isn't zero, that digits which were just checked can be read, that no number has 2^56 digits, and that `big`'s whole square root is right. `big` doesn't prove that root, so it's checked on every call.
