@@ -1,7 +1,7 @@
 # Notes
 
 ## Open questions
-- Programs must keep working unchanged, but a `Measurement` and a `Rounded` now hold parts. So a pattern that takes one apart, such as `Measurement { value, plus, minus } = m`, needs a `..` before it compiles again. Reading the fields is unaffected. Only a second set of types for measurements with parts, their roundings and their columns would avoid that. Is the `..` acceptable?
+- None.
 
 ## Rules that must always hold
 1. My value and all the parts of its uncertainty end at the same decimal place, even when rounding carries into a new digit.

@@ -34,6 +34,8 @@ fn main() {
 
 demo/main.stet is a longer example.
 
+A new version may add a field to one of the package's values. A program that takes such a value apart field by field, as in `Measurement { value, plus, minus } = m`, then needs a small edit: end the pattern with `..`, as in `Measurement { value, plus, minus, .. } = m`. Other programs keep working unchanged.
+
 ## Calls
 | To | Call |
 |-|-|
