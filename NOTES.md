@@ -1,12 +1,12 @@
 # Notes
 
 ## Open questions
-- None.
+- With a limit of 2 decimals, 12.3446 ± 0.0023 would be `12.34 ± 0.00`, which breaks rule 2 and SPEC.md. So on just those inputs the limit gives way, as little as it can, and that's `12.345 ± 0.002`. Is that what you want? The other way is `12.34 ± 0.01`, which keeps the limit, but rounds the uncertainty up when you didn't ask for that. A policy with `rounds_uncertainty_up` gives that answer today.
 
 ## Rules that must always hold
 1. My value and all the parts of its uncertainty end at the same decimal place, even when rounding carries into a new digit.
 2. An uncertainty, or a part of one, that isn't zero never prints as zero.
-3. My total uncertainty has the significant digits that I asked for, and trailing zeros are kept.
+3. My total uncertainty has the significant digits that I asked for, unless my limit on decimals leaves it fewer, and trailing zeros are kept.
 4. What's printed is my own number, rounded once, in decimal.
 5. An exponent or a prefix never changes the quantity, and one that's chosen for me never adds zeros that weren't measured.
 6. Every row of a column has the same exponent, and keeps its own precision.
@@ -14,12 +14,15 @@
 8. An exponent or a prefix never adds zeros to an exact zero.
 9. The total is the exact root of my own unrounded parts, rounded once.
 10. When the parts are written, none is left out or given another's label.
+11. A limit on decimals never adds a decimal, and changes nothing in a measurement that's already within it.
 
 ## Other rules
 - An exact zero is one whose value and every side were given as zero. Under any exponent but 0, it's a bare `0 ± 0` or `0(0)`, with a `0` for each part, however many decimals it was given with, and in text cells the `0` is in the ones place. Where the exponent is 0, it keeps its decimals, as in `0.00 ± 0.00`.
 - Any other value with no uncertainty keeps the digits that it was given with, as in `1.50 ± 0.00`.
 - The smaller nonzero side of a lopsided uncertainty sets the decimal place, so the larger may show more digits than the policy asks for, as in `10.000 +5.000/-0.003`.
 - The total sets the decimal place as a single uncertainty would, and the parts end there, so a part may show fewer digits than the policy asks for. If a nonzero side of a part would round to zero there, they all end at the first finer place where none does, as in `512.35 ± 12.30 ± 0.04`.
+- A limit on decimals, from 0 to 255, counts them in the numbers as they were given, before any exponent or prefix. A measurement that would end past the limit ends at it, even after a carry. Each row of a column is limited by itself, and a value with no uncertainty isn't limited.
+- If a nonzero side that's written would round to zero at the limit, every number ends at the first finer place where none does. So a small part can take its measurement past the limit, while their total alone stays within it.
 - Ties and rounding up apply to each part and to the total. A total that's written alone has no label.
 - Parts are written in the order that they were given, even one that's zero. In plus-minus notation a label follows its part in parentheses, and in parenthesized notation it's left out.
 - A measurement needs at least one part, and no two may have the same label. An empty label is no label. Labels are compared and written exactly as given, so `stat`, `Stat` and `stat ` all differ.
