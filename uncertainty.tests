@@ -77,3 +77,18 @@ test "the longest parts that are read by default have an exact total" {
   expect measurement.round().to_text()
     == "0.{zeros} ± 75{zeros[4..]}.{zeros} ± 1{zeros[2..]}.{zeros} ± 0.{zeros[1..]}1"
 }
+
+test "a short answer is quick, however far under the limit it is" (limit: u8, place: i32) {
+  if place > -Int(limit) - 3 { return }
+  policy = Policy { max_decimals: limit }
+  up = Policy { ..policy, rounds_uncertainty_up: true }
+  single = Measurement(Number(70, place), Number(25, place))
+  expect counts(single.round(policy)) == "7 3 3 e{place + 1}"
+  expect counts(single.round(up)) == "0 1 1 e{-Int(limit)}"
+
+  parts = [Part(Number(15, place)), Part(Number(20, place))]
+  several = Measurement.of_parts(Number(70, place), parts)
+  expect counts(several.round(policy)) == "7 2 2 e{place + 1}"
+  expect counts(several.round_total(policy)) == "7 3 3 e{place + 1}"
+  expect counts(several.round_total(up)) == "0 1 1 e{-Int(limit)}"
+}

@@ -25,6 +25,15 @@ pub data Policy {
   ties: Ties = :away_from_zero,
   // Never understates an uncertainty, so 0.121 becomes 0.13. The value still goes to the nearest.
   rounds_uncertainty_up: Bool = false,
+  // The most decimals to keep, counted before any exponent or prefix. It doesn't apply to an exact
+  // value, and gives way if an uncertainty would round to zero.
+  max_decimals: u8? = none,
+}
+
+// Returns the place of the last decimal that's allowed, if `place` is finer than that.
+fn Policy.limit_above(self, place: Place) -> Place? {
+  limit = -Int(try @max_decimals)
+  if place < limit { limit } else { none }
 }
 
 internal fn Policy.uncertainty_mode(self) -> Round {
@@ -95,10 +104,13 @@ internal fn Policy.place_for(self, uncertainty: Number) -> Place? {
   }
 
   if uncertainty.coefficient.is_zero() { return none }
-  match @digits {
+  place = match @digits {
     :significant(count) => place_of_digit(uncertainty, count, @uncertainty_mode())
     :pdg => pdg_place(uncertainty)
   }
+
+  limit = @limit_above(place) else return place
+  @place_that_keeps(uncertainty, limit)
 }
 
 // Returns the place at which rounding leaves exactly `count` digits.
@@ -153,6 +165,12 @@ internal fn Policy.place_for_total(self, total: Total) -> Place? {
     place = Place.of(place + 1) else panic("no number has 2^56 digits")
   }
 
+  limit = @limit_above(place) else return place
+  if not @count_of_total(total, limit).is_zero() { return limit }
+
+  // The total may be billions of places under the limit, so this moves up from its largest side.
+  place = leading
+  while not @count_of_total(total, place + 1).is_zero() { place += 1 }
   place
 }
 
