@@ -35,7 +35,16 @@ type Detail = parts | total
 
 type Rule = one | two | three | pdg
 type Scaling = automatic | scientific | engineering | prefix | fixed(SmallExponent)
-data Choices { rule: Rule, ties: Ties, rounds_up: Bool, notation: Notation, scaling: Scaling }
+type SmallLimit = u8 where it <= 10
+
+data Choices {
+  rule: Rule,
+  ties: Ties,
+  rounds_up: Bool,
+  notation: Notation,
+  scaling: Scaling,
+  limit: SmallLimit? = none,
+}
 
 data Margin { plus: i128, minus: i128, label: Text }
 data Amounts { value: i128, margins: List<Margin> }
@@ -130,6 +139,7 @@ fn Choices.policy(self) -> Policy {
     digits: if @rule is :pdg { :pdg } else { :significant(u8(Int(@rule) + 1)) },
     ties: @ties,
     rounds_uncertainty_up: @rounds_up,
+    max_decimals: @limit,
   }
 }
 
@@ -176,12 +186,23 @@ fn total_place(row: Row, choices: Choices) -> Int {
   }
 }
 
-// Then tries each finer place, until nothing that's written vanishes.
-fn model_place(row: Row, choices: Choices, detail: Detail) -> Int {
-  sides = nonzero_sides(row.margins(detail))
-  var place = total_place(row, choices)
+// Tries each place from `start` down, until nothing that's written vanishes.
+fn visible_place(sides: [i128], start: Int, choices: Choices) -> Int {
+  var place = start
   while sides.any(side => rounded(side, place, choices.ties, choices.rounds_up) == 0) { place -= 1 }
   place
+}
+
+// Finds where the row would end with no limit, and starts again from the limit if that's coarser.
+fn model_place(row: Row, choices: Choices, detail: Detail) -> Int {
+  sides = nonzero_sides(row.margins(detail))
+  usual = visible_place(sides, total_place(row, choices), choices)
+  decimals = Int(choices.limit else return usual)
+  if sides.is_empty() or usual >= -decimals {
+    usual
+  } else {
+    visible_place(sides, -decimals, choices)
+  }
 }
 
 fn model_amounts(row: Row, choices: Choices, detail: Detail) -> Amounts {
@@ -564,5 +585,54 @@ test "every fifth total up to 1100 agrees with the model, and so does one that's
     row = Row { sample, later }
     text = row.round(choices.policy(), detail).to_text(choices.style())
     _ = check_printed(text, row, choices, detail)
+  }
+}
+
+// A random limit is seldom just above the place where a row would end.
+test "a limit near the last place agrees with the model, and never adds a decimal" (
+  row: Row,
+  choices: Choices,
+) {
+  detail = each(Detail.all)
+  usual = row.round(Choices { ..choices, limit: none }.policy(), detail)
+  for decimals in -usual.place - 4..=-usual.place + 1 {
+    limited = Choices { ..choices, limit: SmallLimit.of(decimals) else continue }
+    check_row(row, limited, detail)
+
+    result = row.round(limited.policy(), detail)
+    expect result.place >= usual.place
+    if usual.place >= -decimals { expect result == usual }
+  }
+}
+
+fn thousandths(count: Int) -> Input { Input { coefficient: :plain(u16(count)), exponent: -3 } }
+
+// Under these limits, an uncertainty of 0.005, 0.05 or 0.5 is a tie between vanishing and not.
+test "every fifth uncertainty or total up to 1100 agrees with the model, under each limit" {
+  choices = Choices {
+    rule: each(Rule.all),
+    ties: each(Ties.all),
+    rounds_up: each(false, true),
+    notation: :plus_minus,
+    scaling: :automatic,
+    limit: each(0, 1, 2),
+  }
+
+  for fifth in 0..=220 {
+    value = thousandths(9000 + 5 * fifth)
+    sample = Sample { is_negative: false, value, plus: thousandths(5 * fifth), minus: none }
+    pair = Row {
+      sample: Sample { ..sample, plus: thousandths(3 * fifth) },
+      later: [Source { plus: thousandths(4 * fifth), minus: none, is_labelled: true }],
+    }
+
+    for (row, detail) in [
+      (Row { sample }, Detail.parts),
+      (pair, Detail.parts),
+      (pair, Detail.total),
+    ] {
+      text = row.round(choices.policy(), detail).to_text(choices.style())
+      _ = check_printed(text, row, choices, detail)
+    }
   }
 }
