@@ -36,6 +36,11 @@ fn Policy.limit_above(self, place: Place) -> Place? {
   if place < limit { limit } else { none }
 }
 
+// Whether a number that ended at `place` would have more decimals than the policy allows.
+pub spec fn is_past_limit(policy: Policy, place: Int) -> Bool {
+  policy.max_decimals is some(most) and -place > most
+}
+
 internal fn Policy.uncertainty_mode(self) -> Round {
   if @rounds_uncertainty_up { :up } else { @ties.mode }
 }
@@ -86,6 +91,14 @@ pub proof fn finer_is_too_fine(policy: Policy, side: Number, fine: Int, coarse: 
   if fine < coarse { finer_is_too_fine(policy, side, fine, coarse - 1) }
 }
 
+// Whether `kept` units of `place` have the count of digits that was asked for. They may have fewer
+// only if the limit allows no more decimals.
+pub spec fn keeps_digits(policy: Policy, kept: Int, place: Int) -> Bool {
+  :significant(count) = policy.digits else return true
+  exact.has_digits(kept, count)
+    or (is_past_limit(policy, place - 1) and kept < big.power(10, count))
+}
+
 // Returns the place at which an uncertainty ends, or none for zero, which has no significant
 // digits.
 internal fn Policy.place_for(self, uncertainty: Number) -> Place? {
@@ -93,14 +106,19 @@ internal fn Policy.place_for(self, uncertainty: Number) -> Place? {
   claim (result is none) == (uncertainty.coefficient.value() == 0)
   claim if result is some(place) {
     kept = exact.units(uncertainty, place, @uncertainty_mode())
-    kept >= 1 and if @digits is :significant(count) { exact.has_digits(kept, count) }
+    kept >= 1 and keeps_digits(self, kept, place)
   }
 
   claim if result is some(place) { not vanishes(self, uncertainty, place) }
 
   // It's the finest place that the policy allows, so 0.0994 doesn't become 0.10.
   claim if result is some(place) {
-    not is_too_fine(self, uncertainty, place) and is_too_fine(self, uncertainty, place - 1)
+    not is_too_fine(self, uncertainty, place)
+      and (is_too_fine(self, uncertainty, place - 1) or is_past_limit(self, place - 1))
+  }
+
+  claim if result is some(place) and is_past_limit(self, place) {
+    vanishes(self, uncertainty, place + 1)
   }
 
   if uncertainty.coefficient.is_zero() { return none }
@@ -145,7 +163,12 @@ internal fn Policy.place_for_total(self, total: Total) -> Place? {
   claim (result is none) == (total.sum() == 0)
   claim if result is some(place) {
     not is_too_fine_for_total(self, total.sum(), place)
-      and is_too_fine_for_total(self, total.sum(), place - 1)
+      and (is_too_fine_for_total(self, total.sum(), place - 1) or is_past_limit(self, place - 1))
+  }
+
+  claim if result is some(place) { not total_vanishes(self, total.sum(), place) }
+  claim if result is some(place) and is_past_limit(self, place) {
+    total_vanishes(self, total.sum(), place + 1)
   }
 
   leading = try total.leading_place_of_sides()
@@ -165,12 +188,22 @@ internal fn Policy.place_for_total(self, total: Total) -> Place? {
     place = Place.of(place + 1) else panic("no number has 2^56 digits")
   }
 
+  proof total_survives_at_its_own_place(self, total.sum(), place)
   limit = @limit_above(place) else return place
   if not @count_of_total(total, limit).is_zero() { return limit }
 
   // The total may be billions of places under the limit, so this moves up from its largest side.
+  proof root.passes_the_smaller(total.sum(), 1, 2, leading)
+  prove not total_vanishes(self, total.sum(), leading)
+  prove total_vanishes(self, total.sum(), limit)
   place = leading
-  while not @count_of_total(total, place + 1).is_zero() { place += 1 }
+  while not @count_of_total(total, place + 1).is_zero() {
+    invariant place < limit and not total_vanishes(self, total.sum(), place)
+
+    place += 1
+  }
+
+  proof total_survives_at_its_own_place(self, total.sum(), place + 1)
   place
 }
 
@@ -285,6 +318,43 @@ pub proof fn vanishes_at_a_coarser_place(policy: Policy, side: Number, fine: Int
   exact.power_grows(fine - side.exponent, coarse - side.exponent)
 }
 
+// The same as `vanishes`, for the root of `sum`.
+pub spec fn total_vanishes(policy: Policy, sum: Int, place: Int) -> Bool {
+  sum > 0 and rounds_total(policy, 0, sum, place)
+}
+
+pub proof fn total_vanishes_at_a_coarser_place(policy: Policy, sum: Int, fine: Int, coarse: Int) {
+  about total_vanishes(policy, sum, fine), total_vanishes(policy, sum, coarse)
+
+  require root.finest_place <= fine <= coarse
+
+  claim if total_vanishes(policy, sum, fine) { total_vanishes(policy, sum, coarse) }
+
+  root.finer_place_is_passed(sum, 1, fine, coarse)
+}
+
+pub proof fn total_survives_at_its_own_place(policy: Policy, sum: Int, place: Int) {
+  require root.finest_place < place
+  claim if is_too_fine_for_total(policy, sum, place - 1) { not total_vanishes(policy, sum, place) }
+
+  root.compares_alike_at(sum, 1, place - 1, place)
+  root.passes_the_smaller(sum, 10, limit_in_halves(policy), place - 1)
+}
+
+// A total is no smaller than any of its sides, so it can't vanish unless they do.
+pub proof fn sides_vanish_with_their_total(policy: Policy, sides: [Number], place: Int) {
+  require root.finest_place <= place, total_vanishes(policy, root.squares(sides), place)
+  claim every side in sides {
+    side.coefficient.value() <= 0 or vanishes(policy, side, place)
+  }
+
+  prove every side in sides {
+    if side.coefficient.value() > 0 { vanishes(policy, side, place) }
+  } by {
+    root.side_is_no_larger(side, root.squares(sides), place)
+  }
+}
+
 pub proof fn finer_is_too_fine_for_total(policy: Policy, sum: Int, fine: Int, coarse: Int) {
   about is_too_fine_for_total(policy, sum, fine), is_too_fine_for_total(policy, sum, coarse)
 
@@ -295,13 +365,17 @@ pub proof fn finer_is_too_fine_for_total(policy: Policy, sum: Int, fine: Int, co
   root.finer_place_is_passed(sum, limit_in_halves(policy), fine, coarse)
 }
 
-// A total that ends no higher than its own place has all its digits, and at that place no more.
+// A total that ends no higher than its own place has all the digits that the limit leaves it, and
+// at that place no more.
 pub proof fn total_has_its_digits(policy: Policy, kept: Int, sum: Int, place: Place) {
   require rounds_total(policy, kept, sum, place), sum >= 0
-  require sum == 0 or is_too_fine_for_total(policy, sum, place - 1)
+  require not total_vanishes(policy, sum, place)
+  require sum == 0
+    or is_too_fine_for_total(policy, sum, place - 1)
+    or is_past_limit(policy, place - 1)
   claim kept >= 0 and (kept > 0) == (sum > 0)
   claim if sum > 0 and policy.digits is :significant(count) {
-    kept >= big.power(10, count - 1)
+    (kept >= big.power(10, count - 1) or is_past_limit(policy, place - 1))
       and (is_too_fine_for_total(policy, sum, place) or kept < big.power(10, count))
   }
 

@@ -100,3 +100,26 @@ pub proof fn reaches_each_side(sides: [Number], at: Int) {
   area_scales(side.exponent, leading)
   prove area(leading) <= square(side)
 }
+
+// If the root is no more than half a unit of `place`, then neither is any of its sides.
+pub proof fn side_is_no_larger(side: Number, sum: Int, place: Int) {
+  require side.coefficient.value() > 0, square(side) <= sum, finest_place <= place
+
+  spec size = -exact.excess(0, side, place)
+  spec unit = exact.unit_size(side, place)
+  claim (2 * size - unit).sign() <= compare(sum, 1, place)
+
+  fine = min(side.exponent, place)
+  area_scales(fine, side.exponent)
+  area_scales(fine, place)
+  prove size == side.coefficient.value() * power(10, side.exponent - fine)
+  prove unit == power(10, place - fine)
+  prove square(side) == size * size * area(fine)
+  prove area(place) == unit * unit * area(fine)
+  squares_keep_order(2 * size, unit, area(fine))
+}
+
+proof fn squares_keep_order(a: Int, b: Int, scale: Int) {
+  require a >= 0, b >= 0, scale > 0
+  claim (a * a * scale - b * b * scale).sign() == (a - b).sign()
+}

@@ -10,9 +10,10 @@ import ./number { Place }
 import ./part { Part }
 import ./plain
 import ./policy {
-  Policy, is_nearest, is_too_fine, is_too_fine_for_total, rounds_side, rounds_total,
-  total_has_its_digits, vanishes,
+  Policy, is_nearest, is_past_limit, is_too_fine, is_too_fine_for_total, keeps_digits, rounds_side,
+  rounds_total, sides_vanish_with_their_total, total_has_its_digits, total_vanishes, vanishes,
 }
+import ./root
 import ./scale { Scale }
 import ./style { Style }
 
@@ -133,6 +134,7 @@ fn place_of_parts(measurement: Measurement, policy: Policy) -> Place {
     is_fine_enough_for_totals(measurement, policy, result)
       and (suits_a_total(measurement, policy, result)
         or loses_a_side(measurement.all_parts(), policy, result + 1))
+      and parts_obey_limit(measurement, policy, result)
   }
 
   claim not loses_a_side(measurement.all_parts(), policy, result)
@@ -140,6 +142,7 @@ fn place_of_parts(measurement: Measurement, policy: Policy) -> Place {
   (upper, lower) = measurement.totals()
   total_place = finer_of(policy.place_for_total(upper), policy.place_for_total(lower), measurement)
   parts = measurement.parts()
+  proof a_lost_total_loses_a_side(measurement, policy, total_place + 1)
   var place = total_place
   for at, part in parts {
     invariant place <= total_place and not loses_a_side(parts[..at], policy, place)
@@ -204,14 +207,15 @@ internal spec fn Rounded.is_total_of(self, measurement: Measurement, policy: Pol
     } else {
       is_fine_enough_for_totals(measurement, policy, @place)
         and suits_a_total(measurement, policy, @place)
+        and totals_obey_limit(measurement, policy, @place)
     }
 }
 
-// The smaller side that isn't zero has exactly the digits that were asked for.
+// The smaller side that isn't zero has exactly the digits that were asked for, or fewer at the
+// limit.
 spec fn Rounded.has_digits_of(self, policy: Policy) -> Bool {
-  :significant(count) = policy.digits else return true
   smaller = smaller_nonzero(@plus.value(), @minus.value())
-  smaller == 0 or exact.has_digits(smaller, count)
+  smaller == 0 or keeps_digits(policy, smaller, @place)
 }
 
 // An exact value ends where it was given, with the same digits. Any other ends at the finest place
@@ -221,8 +225,10 @@ spec fn Rounded.ends_where_it_should(self, measurement: Measurement, policy: Pol
   if sides.size == 0 {
     @ends_as_given(measurement)
   } else {
-    (every side in sides { is_too_fine(policy, side, @place - 1) })
-      and any side in sides { not is_too_fine(policy, side, @place) }
+    (is_past_limit(policy, @place - 1)
+        or every side in sides { is_too_fine(policy, side, @place - 1) })
+      and (any side in sides { not is_too_fine(policy, side, @place) })
+      and parts_obey_limit(measurement, policy, @place)
   }
 }
 
@@ -232,6 +238,19 @@ spec fn Rounded.ends_where_parts_should(self, measurement: Measurement, policy: 
   is_fine_enough_for_totals(measurement, policy, @place)
     and (suits_a_total(measurement, policy, @place)
       or loses_a_side(measurement.all_parts(), policy, @place + 1))
+    and parts_obey_limit(measurement, policy, @place)
+}
+
+// Whether `place` is within the limit, or else a side of a part would vanish a place higher.
+spec fn parts_obey_limit(measurement: Measurement, policy: Policy, place: Int) -> Bool {
+  not is_past_limit(policy, place) or loses_a_side(measurement.all_parts(), policy, place + 1)
+}
+
+// The same, for a side of the total.
+spec fn totals_obey_limit(measurement: Measurement, policy: Policy, place: Int) -> Bool {
+  not is_past_limit(policy, place)
+    or total_vanishes(policy, measurement.upper_squares(), place + 1)
+    or total_vanishes(policy, measurement.lower_squares(), place + 1)
 }
 
 spec fn Rounded.ends_as_given(self, measurement: Measurement) -> Bool {
@@ -241,6 +260,7 @@ spec fn Rounded.ends_as_given(self, measurement: Measurement) -> Bool {
 // Whether neither side of the total could keep another digit.
 spec fn is_fine_enough_for_totals(measurement: Measurement, policy: Policy, place: Int) -> Bool {
   (upper, lower) = (measurement.upper_squares(), measurement.lower_squares())
+  if is_past_limit(policy, place - 1) { return true }
   (upper == 0 or is_too_fine_for_total(policy, upper, place - 1))
     and (lower == 0 or is_too_fine_for_total(policy, lower, place - 1))
 }
@@ -255,6 +275,22 @@ spec fn suits_a_total(measurement: Measurement, policy: Policy, place: Int) -> B
 spec fn loses_a_side(parts: [Part], policy: Policy, place: Int) -> Bool {
   any part in parts {
     vanishes(policy, part.plus, place) or vanishes(policy, part.minus, place)
+  }
+}
+
+proof fn a_lost_total_loses_a_side(measurement: Measurement, policy: Policy, place: Int) {
+  require root.finest_place <= place
+  claim if total_vanishes(policy, measurement.upper_squares(), place)
+      or total_vanishes(policy, measurement.lower_squares(), place) {
+    loses_a_side(measurement.all_parts(), policy, place)
+  }
+
+  if total_vanishes(policy, measurement.upper_squares(), place) {
+    sides_vanish_with_their_total(policy, measurement.all_parts().map(part => part.plus), place)
+  }
+
+  if total_vanishes(policy, measurement.lower_squares(), place) {
+    sides_vanish_with_their_total(policy, measurement.all_parts().map(part => part.minus), place)
   }
 }
 
