@@ -338,7 +338,6 @@ pub proof fn total_survives_at_its_own_place(policy: Policy, sum: Int, place: In
   claim if is_too_fine_for_total(policy, sum, place - 1) { not total_vanishes(policy, sum, place) }
 
   root.compares_alike_at(sum, 1, place - 1, place)
-  root.passes_the_smaller(sum, 10, limit_in_halves(policy), place - 1)
 }
 
 // A total is no smaller than any of its sides, so it can't vanish unless they do.

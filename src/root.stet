@@ -112,8 +112,8 @@ pub proof fn side_is_no_larger(side: Number, sum: Int, place: Int) {
   fine = min(side.exponent, place)
   area_scales(fine, side.exponent)
   area_scales(fine, place)
-  prove size == side.coefficient.value() * power(10, side.exponent - fine)
-  prove unit == power(10, place - fine)
+
+  // At the finer of the two places, both squares are whole counts of one area.
   prove square(side) == size * size * area(fine)
   prove area(place) == unit * unit * area(fine)
   squares_keep_order(2 * size, unit, area(fine))

@@ -319,6 +319,7 @@ pub proof fn a_limit_only_drops_decimals(
     limited.place >= usual.place and (-usual.place > most or limited.place == usual.place)
   }
 
+  // Neither answer can end higher than the other, unless its own limit makes it.
   if are_parts {
     only_a_limit_ends_higher(measurement, policy, with_limit, usual, limited)
     only_a_limit_ends_higher(measurement, with_limit, policy, limited, usual)
