@@ -67,6 +67,7 @@ The first choice in each row is the default.
 | `digits` | `:significant(2)`, or any count from 1 to 255. `:pdg` is the Particle Data Group's rule, which keeps two digits up to 354, one from 355, and rounds 950 and above to 1000. |
 | `ties` | `:away_from_zero` or `:to_even` |
 | `rounds_uncertainty_up` | `false`, or `true` never to understate an uncertainty |
+| `max_decimals` | `none` for no limit, or the most decimals to keep, from 0 to 255 |
 
 | Style | Choices |
 |-|-|
@@ -79,6 +80,14 @@ The first choice in each row is the default.
 - `:prefix` falls back on an engineering exponent if there's no unit, beyond quecto and quetta, and for a unit that a prefix could distort, such as `m²`, `kg` or `in`. src/prefix.stet lists the units that take one. It goes by spelling, so `g` is always grams and `m` is always meters. If you mean gravities or miles, use `:engineering`.
 - An exact zero, whose value and uncertainty were all given as zero, is a bare `0 ± 0` or `0(0)` under an exponent or a prefix, as in `(0 ± 0) × 10³⁰ kg`. With neither, it keeps its decimals, as in `0.00 ± 0.00`.
 - The smaller nonzero side of a lopsided uncertainty sets the decimal place.
+
+## A limit on decimals
+With `Policy { max_decimals: 2 }`, 12.3446 ± 0.0234 is `12.34 ± 0.02`. A measurement that would have more decimals ends at the limit, so its uncertainty may show fewer digits than you asked for. Your choices for ties and for rounding up apply there, and a carry doesn't move the place. Any other measurement is unchanged.
+
+- Decimals are counted in your numbers as you gave them, before any exponent or prefix. So for volts, a limit of 3 means whole millivolts.
+- It applies to lopsided uncertainties, parts and totals, and to each row of a column separately.
+- A value with no uncertainty keeps the digits that it was given with, even past the limit.
+- **An uncertainty that isn't zero never prints as zero, even if that takes more decimals than the limit.** If a side that's written would round to zero at the limit, every number ends at the first finer place where none does. So with a limit of 2, 12.3446 ± 0.0023 is `12.345 ± 0.002`. With `rounds_uncertainty_up` that never happens, and it's `12.34 ± 0.01`.
 
 ## What's proved, and what's tested
 These are proved for every input.
@@ -93,9 +102,10 @@ These are proved for every input.
 - Each side of a total is the exact root of the sum of the squares of your unrounded sides, rounded once at the value's place. A total has no label.
 - Each goes to the nearest, and a tie goes the way that you chose. With `rounds_uncertainty_up`, a side is never understated, and is less than one unit of that place too high.
 - A side of a part or of a total that isn't zero never rounds to zero.
-- For one part or a total, the place is the finest that your policy allows. With `:significant(n)`, the uncertainty (or its smaller nonzero side) has exactly n digits, even after a carry. With `:pdg`, it goes from two digits to one at 355.
-- Several parts end where their total does, or if a nonzero side would round to zero there, at the first finer place where none does.
-- A value with no uncertainty ends where you ended it, with the same digits.
+- With no limit on decimals, for one part or a total, the place is the finest that your policy allows. With `:significant(n)`, the uncertainty (or its smaller nonzero side) has exactly n digits, even after a carry. With `:pdg`, it goes from two digits to one at 355.
+- With no limit, several parts end where their total does, or if a nonzero side would round to zero there, at the first finer place where none does.
+- A limit never adds a decimal, and a measurement that was already within it ends at the same place. Any other that has an uncertainty ends at the limit, or if a nonzero side that's written would round to zero there, at the first finer place where none does.
+- A value with no uncertainty ends where you ended it, with the same digits, whatever the limit.
 - The result is an exact zero if you gave the value and every side as zero, and never otherwise.
 
 **Writing,** as Unicode, ASCII or HTML
