@@ -90,41 +90,46 @@ With `Policy { max_decimals: 2 }`, 12.3446 ± 0.0234 is `12.34 ± 0.02`. A measu
 - **An uncertainty that isn't zero never prints as zero, even if that takes more decimals than the limit.** If a side that's written would round to zero at the limit, every number ends at the first finer place where none does. So with a limit of 2, 12.3446 ± 0.0023 is `12.345 ± 0.002`. With `rounds_uncertainty_up` that never happens, and it's `12.34 ± 0.01`.
 
 ## What's proved, and what's tested
-These are proved for every input.
+These are proved for every input. A *side* is the plus or the minus of an uncertainty, and a *place* is the decimal place where a number ends.
 
 **Reading**
 - `Number.parse` keeps the sign, the exponent and every digit that std's `decimal.split` finds in your text. It refuses only text that isn't a decimal number, or that would have more than `max_digits` digits in full.
 - `Measurement(…)`, `Part(…)` and their `.lopsided` keep your numbers and any label as they are, and refuse only a negative uncertainty.
-- `Measurement.of_parts` keeps your value and every part, in order. It refuses only an empty list, or two parts with the same label that isn't empty.
+- `Measurement.of_parts` keeps your value and every part, in order. It refuses only an empty list, or two parts with the same label. Any number of parts may have no label.
 
 **Rounding,** alone or in a column
-- The value and both sides of each part are your numbers, each rounded once, at the same decimal place. Every part keeps its turn and its label.
-- Each side of a total is the exact root of the sum of the squares of your unrounded sides, rounded once at the value's place. A total has no label.
-- Each goes to the nearest, and a tie goes the way that you chose. With `rounds_uncertainty_up`, a side is never understated, and is less than one unit of that place too high.
-- A side of a part or of a total that isn't zero never rounds to zero.
-- With no limit on decimals, for one part or a total, the place is the finest that your policy allows. With `:significant(n)`, the uncertainty (or its smaller nonzero side) has exactly n digits, even after a carry. With `:pdg`, it goes from two digits to one at 355.
-- With no limit, several parts end where their total does, or if a nonzero side would round to zero there, at the first finer place where none does.
-- A limit never adds a decimal, and a measurement that was already within it ends at the same place. Any other that has an uncertainty ends at the limit, or if a nonzero side that's written would round to zero there, at the first finer place where none does.
-- A value with no uncertainty ends where you ended it, with the same digits, whatever the limit.
-- The result is an exact zero if you gave the value and every side as zero, and never otherwise.
+- The value and every side are your own numbers, each rounded once, at the same place. Parts keep their order and their labels.
+- Each side of a total is the exact root of the sum of the squares of your unrounded sides, rounded once at the value's place. A total has no label. The square root comes from `big`, which doesn't prove it, so it's checked on every call.
+- Each number goes to the nearest, and a tie goes the way that you chose. With `rounds_uncertainty_up`, a side goes up instead, by less than one in its last digit.
+- A side that isn't zero never rounds to zero.
+- A value with no uncertainty keeps the digits that it was given with, whatever the limit on decimals.
+- The result is an exact zero only if you gave the value and every side as zero, and then it always is.
+
+**Where a measurement ends,** if it has an uncertainty
+- With no limit on decimals, a single uncertainty or a total keeps all the digits that your policy allows. With `:significant(n)` that's exactly n, even after a carry, and `:pdg` goes from two digits to one at 355. If it's lopsided, this holds for the smaller side that isn't zero. Several parts end where their total does.
+- A measurement that's within your limit ends where it would with no limit. Any other ends at the limit.
+- There's one exception to both rules. If a nonzero side that's written would round to zero there, every number ends at the first finer place where none does, even past the limit.
+- A limit never adds a decimal, counted before any exponent or prefix. What's written may still gain some, as when `(471 ± 23) mV` becomes `(0.47 ± 0.02) V`.
 
 **Writing,** as Unicode, ASCII or HTML
-- The output has the rounded numbers in the notation that you chose, with their signs and trailing zeros, and they end at the same place. Every part is there, in order, and in plus-minus notation has its own label. Then comes your unit. Labels and the unit are escaped in HTML. src/layout.stet gives each form.
-- The one exception is an exact zero under an exponent other than 0, written out or as a prefix. Its value and each of its parts are just `0`.
-- The exponent that's written, or that the prefix stands for, is the one that those digits were made for.
-- An exponent that's chosen for you never calls for zeros that weren't measured. An engineering exponent is a multiple of three, a fixed one is obeyed, and there's no prefix unless you ask for one.
-- A prefix is never written without a unit.
+- The output has the rounded numbers in the notation that you chose, with their signs and trailing zeros, and they end at the same place. But an exact zero under an exponent or a prefix has just `0` for each number.
+- Every part is there, in order, and in plus-minus notation has its own label. Your unit follows, or goes in the heading if you ask for cells. Labels and the unit are escaped in HTML. src/layout.stet gives each form.
+- The digits, times the power of ten or the prefix that's written, are the rounded numbers.
+- An exponent that's chosen for you never pads a number with zeros past its rounded place.
+- An engineering exponent is a multiple of three, and a fixed one is obeyed. There's no prefix unless you ask for one and give a unit.
 - A column's rows, cells and heading all use one exponent or prefix, which is the one that `.exponent()` returns. Lining up the cells only adds spaces, and none inside a number or a label.
 
-The proofs take the claims of std and `big` as given. They cover the calls that return, so they don't limit time or memory. The output has a digit for each place, so it can run to gigabytes if you use `Number(…)` to put a value billions of places above a part of its uncertainty, or one part that far above another that's written, or choose a `:fixed(n)` that far away.
-
 These are only tested:
-- Which text counts as a decimal number, reading floats, and that `Measurement.parse`, `.parse_lopsided` and `.of_floats`, and the same calls of `Part`, pass each number and label on.
-- Which of the allowed exponents is chosen, and that with no unit `:prefix` chooses the same one as `:engineering`.
+- Which text counts as a decimal number, and that `Number(…)` keeps the number that you give it.
+- That a float counts as the decimal that it prints as. The rules above take all of those digits as yours, so the float 4.7e18 with no uncertainty keeps 17 zeros. Pass the text "4.7e18" to keep just two digits.
+- That `Measurement.parse`, `.parse_lopsided` and `.of_floats`, and the same calls of `Part`, pass each number and label on.
+- How large an exponent is chosen, such as that `:scientific` leaves one digit before the point, and that with no unit `:prefix` chooses as `:engineering` does.
 - Which units take a prefix, and that they get one. The proofs treat a unit as plain text, so they don't show that `km` is safe and `km²` isn't.
 - That cells and their parts line up, that no number has a needless leading zero, and that two sides that round alike are written once.
 - That `"{rounded}"` is the same as `.to_text()`, which `Problem` or `PartsProblem` you get, and its wording.
 
 Besides examples, the tests read each kind of output back, and compare it with a separate, slow model.
 
-Four assumptions are checked at run time, and would panic: that a power of ten or another fixed divisor isn't zero, that digits which were just checked can be read, that no number has 2^56 digits, and that `big`'s whole square root is right. `big` doesn't prove that root, so it's checked on every call.
+The proofs take the claims of std and `big` as given. They cover the calls that return, so they don't limit time or memory. The output has a digit for each place, so it can run to gigabytes if you use `Number(…)` to put numbers billions of places apart in one measurement or one column, or choose a `:fixed(n)` that far away.
+
+A call panics if the check of a square root fails. Three other assumptions are checked in the same way: that a power of ten or another fixed divisor isn't zero, that digits which were just checked can be read, and that no number has 2^56 digits.
