@@ -1,0 +1,49 @@
+// Floats of either size, as a caller meets them.
+
+import uncertainty { Measurement, Number, Part, Policy }
+
+const rounding_up = Policy { rounds_uncertainty_up: true }
+
+fn written(value: F32, uncertainty: F32, policy: Policy = Policy {}) -> Text {
+  Measurement.of_floats(value, uncertainty).round(policy).to_text()
+}
+
+test "a 32-bit float is rounded by the digits that it prints with" {
+  expect written(2.675, 0.12) == "2.68 ± 0.12"
+  expect written(9.81, 0) == "9.81 ± 0.00"
+  expect written(9.81, 0.1, rounding_up) == "9.81 ± 0.10"
+  expect written(9.81, 0.1, Policy { ..rounding_up, digits: :significant(1) }) == "9.8 ± 0.1"
+}
+
+test "so are parts that are made from 32-bit floats, and their total" {
+  parts = [Part.of_float(F32(0.3)), Part.of_float(F32(0.4))]
+  gravity = Measurement.of_parts(Number.of_float(F32(9.81)), parts)
+  expect gravity.round(rounding_up).to_text() == "9.81 ± 0.30 ± 0.40"
+  expect gravity.round_total(rounding_up).to_text() == "9.81 ± 0.50"
+}
+
+test "a value and its uncertainty may be floats of different sizes" {
+  expect Measurement.of_floats(F32(2.675), F64(0.12)).round().to_text() == "2.68 ± 0.12"
+  expect Measurement.of_floats(F64(9.81), F32(0.1)).round(rounding_up).to_text() == "9.81 ± 0.10"
+}
+
+test "a 32-bit float that's infinite or NaN is refused" {
+  bad = each(F32.infinity(), -F32.infinity(), F32.nan())
+  expect Number.of_float(bad) fails :not_finite
+  expect Part.of_float(bad) fails :not_finite
+  expect written(bad, 1) fails :not_finite
+  expect written(1, bad) fails :not_finite
+}
+
+test "a 64-bit float keeps all of its digits, even if it was made from a 32-bit one" {
+  gravity = each(9.8100004196167, F64(F32(9.81)))
+  expect Measurement.of_floats(gravity, 0.0).round().to_text()
+    == "9.8100004196167 ± 0.0000000000000"
+}
+
+test "a bare number is a 64-bit float" {
+  expect Measurement.of_floats(1500, 25).round().to_text() == "1500 ± 25"
+  expect Part.of_float(25) == Part.parse("25")
+  expect Number.of_float(1 << 60) == Number.parse("1152921504606847000")
+  expect Measurement.of_floats(F32(1), 0.123456789012).plus == Number.parse("0.123456789012")
+}
