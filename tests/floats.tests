@@ -1,6 +1,6 @@
 // Floats of either size, as a caller meets them.
 
-import uncertainty { Measurement, Number, Part, Policy }
+import uncertainty { Measurement, Number, Part, Policy, Problem }
 
 const rounding_up = Policy { rounds_uncertainty_up: true }
 
@@ -46,4 +46,33 @@ test "a bare number is a 64-bit float" {
   expect Part.of_float(25) == Part.parse("25")
   expect Number.of_float(1 << 60) == Number.parse("1152921504606847000")
   expect Measurement.of_floats(F32(1), 0.123456789012).plus == Number.parse("0.123456789012")
+}
+
+// Returns what a call makes, or why it's refused. Text such as "NaN" is refused in other words.
+fn outcome<T: Owned>(make: fn() -> T fails Problem) -> (T?, Problem?) {
+  made = make() catch problem {
+    return (none, if problem is :not_a_number(_) { Problem.not_finite } else { problem })
+  }
+
+  (made, none)
+}
+
+test "every call takes any float as the text that it prints as" (narrow: F32, wide: F64) {
+  expect outcome(() => Number.of_float(narrow)) == outcome(() => Number.parse("{narrow}"))
+  expect outcome(() => Number.of_float(wide)) == outcome(() => Number.parse("{wide}"))
+  expect outcome(() => Part.of_float(narrow, "a")) == outcome(() => Part.parse("{narrow}", "a"))
+  expect outcome(() => Part.of_float(wide, "a")) == outcome(() => Part.parse("{wide}", "a"))
+  expect outcome(() => Measurement.of_floats(narrow, wide))
+    == outcome(() => Measurement.parse("{narrow}", "{wide}"))
+  expect outcome(() => Measurement.of_floats(wide, narrow))
+    == outcome(() => Measurement.parse("{wide}", "{narrow}"))
+}
+
+// Generated floats lean toward a few simple ones, so this goes through every exponent.
+test "a 32-bit float of any size is its text, and once widened is that float's text" {
+  for bits in 0..=0x7f7f_ffff by 100_003 {
+    narrow = F32.from_bits(u32(bits))
+    expect Number.of_float(narrow) == Number.parse("{narrow}")
+    expect Number.of_float(F64(narrow)) == Number.parse("{F64(narrow)}")
+  }
 }
