@@ -15,6 +15,7 @@
 9. The total is the exact root of my own unrounded parts, rounded once.
 10. When the parts are written, none is left out or given another's label.
 11. A limit on decimals never adds a decimal, and changes nothing in a measurement that's already within it.
+12. A float of either size gives the same answer as the text that it prints as.
 
 ## Other rules
 - An exact zero is one whose value and every side were given as zero. Under any exponent but 0, it's a bare `0 ± 0` or `0(0)`, with a `0` for each part, however many decimals it was given with, and in text cells the `0` is in the ones place. Where the exponent is 0, it keeps its decimals, as in `0.00 ± 0.00`.
@@ -31,7 +32,7 @@
 - The `plus` and `minus` of a measurement with several parts are those of its first part.
 - A side that's zero is written as zero, as in `25.000 +0.021/-0.000`. Two sides that round alike are written once, with ±.
 - A value that rounds to zero has no minus sign.
-- A float counts as the decimal that it prints as, so 2.675 is a tie.
+- A 32-bit 2.675 is a tie, as a 64-bit one is. A 64-bit float keeps all of its digits, even if it was made from a 32-bit one. A whole number that's passed for a float counts as the nearest 64-bit one.
 - Whitespace around a number is ignored. A decimal comma or a thousands separator is refused.
 - Text may have 5,000 digits unless the caller allows more. A far-off `:fixed(n)` or `Number(…)` has no limit.
 - In parentheses an uncertainty has no decimal point, so 12.3 ± 1.2 is `12.3(12)`.

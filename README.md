@@ -50,6 +50,11 @@ A new version may add a field to one of the package's values. A program that tak
 
 Making a number, a part or a measurement fails with a `Problem` for text that isn't a decimal number, a float that isn't finite, or a negative uncertainty. It also fails for text that would have more than 5,000 digits when written out in full, such as `1e5000`, unless you pass a larger `max_digits` to `Number.parse`. `Measurement.of_parts` fails with a `PartsProblem` if there are no parts, or two have the same label. Rounding and writing can't fail.
 
+## Floats
+A float counts as the decimal that it prints as, whether it's an `F32` or an `F64`, and one call may have both. Pass an `F32` as it is, since an `F64` keeps all of its digits, and `F64(x)` turns a 32-bit 9.81 into 9.8100004196167.
+
+A bare whole number such as 1500, or any other `Int`, counts as the nearest `F64`. To keep every digit of one above 2^53, use `Number(n)`. One that's too large for an `Int` needs a point or an exponent, as in `1e20`.
+
 ## Parts and their total
 The total's upper side is the square root of the sum of the squares of the parts' upper sides, and its lower side is found likewise. **This assumes that the sources are independent.** If they're correlated, work out the total yourself.
 
@@ -121,7 +126,7 @@ These are proved for every input. A *side* is the plus or the minus of an uncert
 
 These are only tested:
 - Which text counts as a decimal number, and that `Number(…)` keeps the number that you give it.
-- That a float counts as the decimal that it prints as. The rules above take all of those digits as yours, so the float 4.7e18 with no uncertainty keeps 17 zeros. Pass the text "4.7e18" to keep just two digits.
+- That a float of either size counts as the decimal that it prints as. The rules above take all of those digits as yours, so the float 4.7e18 with no uncertainty keeps 17 zeros. Pass the text "4.7e18" to keep just two digits.
 - That `Measurement.parse`, `.parse_lopsided` and `.of_floats`, and the same calls of `Part`, pass each number and label on.
 - How large an exponent is chosen, such as that `:scientific` leaves one digit before the point, and that with no unit `:prefix` chooses as `:engineering` does.
 - Which units take a prefix, and that they get one. The proofs treat a unit as plain text, so they don't show that `km` is safe and `km²` isn't.

@@ -1,6 +1,6 @@
 // A value with its uncertainty, as the caller gave them.
 
-import ./number { Number, Problem }
+import ./number { EitherFloat, Number, Problem }
 import ./part { Part, PartsProblem }
 import ./policy { Policy }
 import ./root
@@ -63,7 +63,8 @@ pub fn Measurement.parse_lopsided(value: Str, plus: Str, minus: Str) -> Measurem
 }
 
 // Returns `value` ± `uncertainty`, each as the decimal that it prints as.
-pub fn Measurement.of_floats(value: F64, uncertainty: F64) -> Measurement fails Problem {
+pub fn Measurement.of_floats(value: any EitherFloat, uncertainty: any EitherFloat) -> Measurement
+    fails Problem {
   Measurement(Number.of_float(value), Number.of_float(uncertainty))
 }
 

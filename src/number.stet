@@ -76,10 +76,39 @@ pub fn Number.parse(text: Str, max_digits: MaxDigits = default_max_digits) -> Nu
   }
 }
 
-// Returns the decimal that a float prints as, so 0.1 is exactly one tenth.
-pub fn Number.of_float(float: F64) -> Number fails Problem {
-  if not float.is_finite() { fail :not_finite }
-  Number.parse("{float}")
+// An F32 or an F64. A parameter of type F64 would take an F32 too, but widen 2.675 to
+// 2.674999952316284 on the way in.
+pub trait EitherFloat {
+  // Returns the F64 that prints the same.
+  as_printed(self) -> F64
+}
+
+pub F64 is EitherFloat {
+  fn as_printed(self) -> F64 { self }
+}
+
+pub F32 is EitherFloat {
+  fn as_printed(self) -> F64 { @shortest_f64() }
+}
+
+// A caller may also give a bare 1500, which arrives as an Int, or a float that's behind a pointer.
+pub Int is EitherFloat {
+  fn as_printed(self) -> F64 { F64(self) }
+}
+
+pub Box<T: EitherFloat> is EitherFloat {
+  fn as_printed(self) -> F64 { @value.as_printed() }
+}
+
+pub Frozen<T: EitherFloat + Owned> is EitherFloat {
+  fn as_printed(self) -> F64 { @value.as_printed() }
+}
+
+// Returns the decimal that a float of either size prints as, so 0.1 is exactly one tenth.
+pub fn Number.of_float(float: any EitherFloat) -> Number fails Problem {
+  printed = float.as_printed()
+  if not printed.is_finite() { fail :not_finite }
+  Number.parse("{printed}")
 }
 
 // Returns the place of the number's first digit, which is -2 for 0.035.

@@ -1,6 +1,6 @@
 // One source of a measurement's uncertainty, as the caller gave it.
 
-import ./number { Number, Problem }
+import ./number { EitherFloat, Number, Problem }
 
 // Why a list of parts was refused. These aren't cases of `Problem`, since callers may have a match
 // that lists all of those.
@@ -63,6 +63,6 @@ pub fn Part.parse_lopsided(plus: Str, minus: Str, label: Str = "") -> Part fails
 }
 
 // Returns ± `uncertainty`, as the decimal that it prints as.
-pub fn Part.of_float(uncertainty: F64, label: Str = "") -> Part fails Problem {
+pub fn Part.of_float(uncertainty: any EitherFloat, label: Str = "") -> Part fails Problem {
   Part(Number.of_float(uncertainty), label)
 }

@@ -48,6 +48,19 @@ test "a bare number is a 64-bit float" {
   expect Measurement.of_floats(F32(1), 0.123456789012).plus == Number.parse("0.123456789012")
 }
 
+type Positive = F32 where it > 0
+type Reader { read: fn(F64) -> Number fails Problem }
+
+test "a float may be refined, boxed or in a list, and a call may be stored" {
+  tenth = Number(1, -1)
+  positive: Positive = 0.1
+  readings: List<F32> = [0.1]
+  expect Number.of_float(positive) == tenth
+  expect Number.of_float(Box.of(F32(0.1))) == tenth and Number.of_float(Frozen.of(0.1)) == tenth
+  expect readings.map(Number.of_float) == [tenth]
+  expect Reader { read: Number.of_float }.read(0.1) == tenth
+}
+
 // Returns what a call makes, or why it's refused. Text such as "NaN" is refused in other words.
 fn outcome<T: Owned>(make: fn() -> T fails Problem) -> (T?, Problem?) {
   made = make() catch problem {
