@@ -24,6 +24,23 @@ test "a label follows its part, except in parentheses" {
   expect mass.round_total().to_text() == "125.38 ± 0.14"
 }
 
+test "a stray space doesn't get a source counted twice" {
+  again = each("stat ", "\u{a0}stat")
+  expect labelled("12.3456", [("stat", "0.3"), (again, "0.3")]) fails :repeated_label("stat")
+}
+
+test "a label is written and read back without the whitespace around it" {
+  spaced = labelled("12.3456", [(" stat", "0.3"), ("Stat ", "0.4")])
+  expect spaced.round().to_text() == "12.35 ± 0.30 (stat) ± 0.40 (Stat)"
+  expect spaced.parts().map(part => part.label) == ["stat", "Stat"]
+  expect spaced.round().parts().map(part => part.label) == ["stat", "Stat"]
+}
+
+test "a label that's all whitespace is no label" {
+  expect labelled("12.3456", [(" ", "0.3"), (" ", "0.4")]).round().to_text()
+    == "12.35 ± 0.30 ± 0.40"
+}
+
 test "a prefix applies to every part" {
   mass = labelled("80369.5e6", [("stat", "6.8e6"), ("exp", "10.6e6"), ("model", "13.6e6")])
   style = Style { exponent: :prefix, unit: "eV" }
