@@ -1,5 +1,6 @@
 // One source of a measurement's uncertainty, as the caller gave it.
 
+import unicode
 import ./number { EitherFloat, Number, Problem }
 
 // Why a list of parts was refused. These aren't cases of `Problem`, since callers may have a match
@@ -18,6 +19,8 @@ pub PartsProblem is Shown {
 // This source may put the value as much as `plus` higher, or `minus` lower. An empty label is none.
 pub type Part { pub readonly plus: Number, pub readonly minus: Number, pub readonly label: Text }
   claim not @plus.coefficient.negative and not @minus.coefficient.negative
+  // Whitespace around a label can't be seen, so it mustn't tell one source from another.
+  claim unicode.trim(@label) == @label
 
 pub Part is Equal
 
