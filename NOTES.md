@@ -26,8 +26,8 @@
 - If a nonzero side that's written would round to zero at the limit, every number ends at the first finer place where none does. So a small part can take its measurement past the limit, while their total alone stays within it.
 - Ties and rounding up apply to each part and to the total. A total that's written alone has no label.
 - Parts are written in the order that they were given, even one that's zero. In plus-minus notation a label follows its part in parentheses, and in parenthesized notation it's left out.
-- A measurement needs at least one part, and no two may have the same label. An empty label is no label. Labels are compared and written exactly as given, so `stat`, `Stat` and `stat ` all differ.
-- In HTML's plus-minus notation, a no-break space precedes each lopsided part but the first. A label is escaped, and any spaces of its own stay as they are.
+- A measurement needs at least one part, and no two may have the same label. A label that's empty or all whitespace is no label.
+- In HTML's plus-minus notation, a no-break space precedes each lopsided part but the first. A label is escaped, and any spaces inside it stay as they are.
 - In plus-minus text cells, each part starts after the widest of the parts before it in any row. Widths count Unicode code points. Parenthesized cells have no spaces between parts.
 - The `plus` and `minus` of a measurement with several parts are those of its first part.
 - A side that's zero is written as zero, as in `25.000 +0.021/-0.000`. Two sides that round alike are written once, with ±.

@@ -60,6 +60,7 @@ The total's upper side is the square root of the sum of the squares of the parts
 
 - Your policy for digits applies to the total. The value and every part end where it does, so a part may show fewer digits than you asked for.
 - If a part would round to zero there, they all end at the first finer place where none does, as in `512.35 ± 12.30 ± 0.04`.
+- Whitespace around a label is ignored, as it is around a number, so `stat ` repeats `stat`. Case and inner spaces count.
 - Parenthesized notation leaves the labels out, as in `125.38(11)(8)`.
 - A column's rows may have different parts. In plus-minus text cells, the first parts line up, and so do the second, and so on.
 - To read the numbers back, call `.parts()` on a `Measurement` or a `Rounded`. Their `plus` and `minus` are only the first part's, unless the `Rounded` is a total.
@@ -99,7 +100,7 @@ These are proved for every input. A *side* is the plus or the minus of an uncert
 
 **Reading**
 - `Number.parse` keeps the sign, the exponent and every digit that std's `decimal.split` finds in your text. It refuses only text that isn't a decimal number, or that would have more than `max_digits` digits in full.
-- `Measurement(…)`, `Part(…)` and their `.lopsided` keep your numbers and any label as they are, and refuse only a negative uncertainty.
+- `Measurement(…)`, `Part(…)` and their `.lopsided` keep your numbers as they are, and refuse only a negative uncertainty. A label loses just the whitespace around it, and no part has a label with any.
 - `Measurement.of_parts` keeps your value and every part, in order. It refuses only an empty list, or two parts with the same label. Any number of parts may have no label.
 
 **Rounding,** alone or in a column

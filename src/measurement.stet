@@ -1,5 +1,6 @@
 // A value with its uncertainty, as the caller gave them.
 
+import unicode
 import ./number { EitherFloat, Number, Problem }
 import ./part { Part, PartsProblem }
 import ./policy { Policy }
@@ -17,6 +18,7 @@ pub type Measurement {
   internal readonly later_parts: List<Part> = [],
 }
   claim not @plus.coefficient.negative and not @minus.coefficient.negative
+  claim unicode.trim(@label) == @label
 
 pub Measurement is Equal
 

@@ -61,6 +61,6 @@ test "no parts, a negative part or a repeated label is refused, with the reason"
 }
 
 test "labels are the same only if they're spelled alike, and any number may be empty" {
-  parts = ["stat", "", "Stat", "stat ", "", " "].map(label => Part.parse("0.1", label))
+  parts = ["stat", "", "Stat", "st at", "st  at", "", " "].map(label => Part.parse("0.1", label))
   expect Measurement.of_parts(Number(1), parts).parts() == parts
 }

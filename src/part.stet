@@ -28,28 +28,32 @@ pub Part is Equal
 pub fn Part.new(uncertainty: Number, label: Str = "") -> Part fails Problem {
   claim fails == uncertainty.coefficient.negative
   claim if succeeds {
-    result.plus == uncertainty and result.minus == uncertainty and result.label == label
+    result.plus == uncertainty
+      and result.minus == uncertainty
+      and result.label == unicode.trim(label)
   }
 
   Part.lopsided(uncertainty, uncertainty, label)
 }
 
-// Returns +`plus`/-`minus`. Both are distances from the value.
+// Returns +`plus`/-`minus`. Both are distances from the value. Whitespace around the label is
+// ignored.
 pub fn Part.lopsided(plus: Number, minus: Number, label: Str = "") -> Part fails Problem {
   claim fails == (plus.coefficient.negative or minus.coefficient.negative)
   claim if succeeds {
-    result.plus == plus and result.minus == minus and result.label == label
+    result.plus == plus and result.minus == minus and result.label == unicode.trim(label)
   }
 
   // In some fields a negative side means that both shifts point the same way, so dropping its sign
   // could report the wrong interval.
   if plus.coefficient.negative or minus.coefficient.negative { fail :negative_uncertainty }
-  Part { plus, minus, label }
+  Part { plus, minus, label: unicode.trim(label) }
 }
 
-// The same, for sides that have been checked.
+// The same, for sides and a label that have been checked.
 internal fn Part.of_checked(plus: Number, minus: Number, label: Str) -> Part {
   proved require not plus.coefficient.negative and not minus.coefficient.negative
+  proved require unicode.trim(label) == label
   claim result.plus == plus and result.minus == minus and result.label == label
 
   Part { plus, minus, label }

@@ -1,7 +1,7 @@
-test "text, floats and a label reach a part unchanged" (plus: u16, minus: u16, label: Text) {
+test "text, floats and a label reach a part" (plus: u16, minus: u16, label: Text) {
   lopsided = Part.parse_lopsided("{plus}.0", "{minus}e2", label)
   expect lopsided.plus == Number(10 * plus, -1) and lopsided.minus == Number(minus, 2)
-  expect lopsided.label == label
+  expect lopsided.label == unicode.trim(label)
 
   symmetric = Part.lopsided(Number(plus), Number(plus), label)
   expect Part.parse("{plus}", label) == symmetric
@@ -9,6 +9,12 @@ test "text, floats and a label reach a part unchanged" (plus: u16, minus: u16, l
 }
 
 test "an empty label is no label" { expect Part.parse("0.1", label: "") == Part.parse("0.1") }
+
+test "any whitespace is ignored around a label, and kept inside one" {
+  space = each(" ", "  ", "\t", "\r\n", "\u{b}", "\u{a0}", "\u{2009}", "\u{202f}", "\u{3000}")
+  expect Part.parse("0.1", "{space}jet{space}energy{space}").label == "jet{space}energy"
+  expect Part.parse("0.1", space) == Part.parse("0.1")
+}
 
 test "a negative part is refused on either side" {
   expect Part.parse("-0.1") fails :negative_uncertainty
