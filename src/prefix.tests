@@ -100,6 +100,28 @@ test "a product that's spelled much like those still takes a prefix" {
   expect written("1500", "25", unit) == "(1.500 ± 0.025) k{unit}"
 }
 
+test "a unit takes a prefix if it's divided by a number, or multiplied with a cross or spaces" {
+  expect written("0.0123", "0.0012", "g/100 g") == "(12.3 ± 1.2) mg/100 g"
+  unit = each("g/100g", "g/24 h", "L/100 km", "N×m", "N × m", "N · m", "N * m", "m /s", "m/ s")
+  expect written("1500", "25", unit) == "(1.500 ± 0.025) k{unit}"
+}
+
+test "so does a product with a no-break space, a thin space or two spaces" {
+  space = each("\u{a0}", "\u{2009}", "  ")
+  unit = each("N{space}m", "m{space}s⁻¹")
+  expect written("1500", "25", unit) == "(1.500 ± 0.025) k{unit}"
+}
+
+test "a power or a prefixed unit keeps the exponent, whatever its spaces and divisor" {
+  unit = each("m ** 2", "m * 2", "m × 10³", "m²/100 g", "kg/100 g", "m\u{a0}squared", "m\u{a0}²")
+  expect written("1500", "25", unit) == "(1.500 ± 0.025) × 10³ {unit}"
+}
+
+test "so does a unit that's divided by nothing" {
+  unit = each("m/", "m /", "m/ ", "m / ")
+  expect written("1500", "25", unit) == "(1.500 ± 0.025) × 10³ {unit}"
+}
+
 // The SI's units that have no prefix of their own, and then the others that take one in practice.
 // A unit belongs here only if a prefix on it can't be read as anything else.
 const metric_units = """
