@@ -184,6 +184,8 @@ table Times | sign: Str {
   dot       | "."
   middle    | "·"
   star      | "*"
+  operator  | "⋅"
+  cross     | "×"
 }
 
 table Raised  | power: Str {
@@ -213,7 +215,7 @@ fn is_known(word: Str) -> Bool {
 
 test "any product of units takes a prefix, whatever divides it" (first: u8, factors: List<Factor>) {
   product = pick(metric_units, first) + factors.map(factor => factor.spelled()).join("")
-  unit = product + each("", "/s", " / day", " per second squared")
+  unit = product + each("", "/s", " / day", " per second squared", "/100 g", " /24h", "/ %")
   expect written("1500", "25", unit) == "(1.500 ± 0.025) k{unit}"
 }
 
@@ -238,5 +240,44 @@ test "a dotted abbreviation keeps the exponent, even if its letters are units" {
     for second in metric_units.words() {
       for rest in ["", "/s", " s"] { expect for_unit(3, "{first}.{second}.{rest}") is none }
     }
+  }
+}
+
+// Returns pairs of the plainest way to join two words, and another that means the same.
+fn joints(space: Str) -> List<(Text, Text)> {
+  var pairs: List<(Text, Text)> = [(".", "."), (" ", space)]
+  for sign in ["/", "·", "⋅", "*", "×"] {
+    plainest = if sign == "/" { "/" } else { "·" }
+    for spelled in ["{sign}", space + sign, sign + space, space + sign + space] {
+      pairs.push((plainest, spelled))
+    }
+  }
+
+  pairs
+}
+
+test "neither spacing nor the choice of a times sign decides whether a unit takes a prefix" {
+  pairs = joints(each(" ", "  ", "\u{a0}", "\t\u{2009} "))
+  second = each("s", "s⁻¹", "(s", "2", "10³", "²", "*2", "squared", "d.", "per")
+  for third in ["s", "2", "squared"] {
+    for (plain, spelled) in pairs {
+      for (next_plain, next_spelled) in pairs {
+        expect for_unit(3, "m{spelled}{second}{next_spelled}{third}")
+          == for_unit(3, "m{plain}{second}{next_plain}{third}")
+      }
+    }
+  }
+}
+
+test "a divisor never decides either, whatever it is" (first: u8, divisor: Text) {
+  unit = pick(metric_units, first)
+  expect for_unit(3, "{unit}/1{divisor}") == "k"
+  expect for_unit(3, "{unit}²/1{divisor}") is none
+  if not unicode.trim(divisor).is_empty() { expect for_unit(3, "{unit}/{divisor}") == "k" }
+}
+
+test "a dotted abbreviation keeps the exponent when it's multiplied, however that's spelled" {
+  for (_, joint) in joints(each(" ", "\u{a0}")).filter(pair => pair.0 != ".") {
+    expect for_unit(3, "s.d.{joint}m") is none
   }
 }
