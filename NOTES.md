@@ -42,6 +42,7 @@
 - With no unit, `:prefix` writes just what `:engineering` does, as in `(12.3 ± 1.2) × 10⁻³`.
 - Units go by their spelling, so `g` is always grams.
 - A compound unit takes its prefix on the first symbol, as in `km/s`. It keeps an exponent if that symbol has a power.
-- If a space or a dot follows that symbol, the unit takes a prefix only if each word before any `/` or `per` is a known unit, as in `kN m`, or is `rms`, `ac` or `dc`. So `m (squared)` and `g force` keep an exponent, and so does a dotted abbreviation such as `s.d.`.
+- After that symbol, any run of whitespace counts as one space, and spaces beside `/`, `·`, `⋅`, `*` or `×` make no difference. The last four all multiply, and the unit takes a prefix if a letter or a parenthesis follows, so `m × 10³` and `m ** 2` keep an exponent. A `/` divides by whatever follows it, as in `mg/100 g`, but `m/` keeps an exponent.
+- If a space or a dot follows that symbol, the unit takes a prefix only if each word before any `/` or `per` is a known unit, as in `kN m`, or is `rms`, `ac` or `dc`. So `m (squared)` and `g force` keep an exponent, and so does a dotted abbreviation such as `s.d.`, even in `s.d.·m`.
 - Plain text uses the ASCII hyphen for minus. HTML uses U+2212, and no-break spaces.
 - With `:ascii`, micro is `u`. The unit is always written as it was given.

@@ -83,7 +83,7 @@ The first choice in each row is the default.
 | `symbols` | `:unicode`, or `:ascii` for `(1.234 +/- 0.056)e-6`. HTML ignores it. |
 
 - `:automatic` uses an exponent only below 0.0001, or where a number would otherwise end in zeros that weren't measured. So 12345 ± 678 is `(1.235 ± 0.068) × 10⁴`. Use `:fixed(0)` if you'd rather have `12350 ± 680`.
-- `:prefix` falls back on an engineering exponent if there's no unit, beyond quecto and quetta, and for a unit that a prefix could distort, such as `m²`, `kg` or `in`. src/prefix.stet lists the units that take one. It goes by spelling, so `g` is always grams and `m` is always meters. If you mean gravities or miles, use `:engineering`.
+- `:prefix` falls back on an engineering exponent if there's no unit, beyond quecto and quetta, and for a unit that a prefix could distort, such as `m²`, `kg` or `in`. src/prefix.stet lists the units that take one. A compound takes it on its first symbol, as in `mg/100 g` and `kN × m`, and is otherwise written as you gave it. It goes by spelling, so `g` is always grams and `m` is always meters. If you mean gravities or miles, use `:engineering`.
 - An exact zero, whose value and uncertainty were all given as zero, is a bare `0 ± 0` or `0(0)` under an exponent or a prefix, as in `(0 ± 0) × 10³⁰ kg`. With neither, it keeps its decimals, as in `0.00 ± 0.00`.
 - The smaller nonzero side of a lopsided uncertainty sets the decimal place.
 

@@ -60,17 +60,36 @@ const all_prefixes = "q r y z a f p n \u{b5} \u{3bc} u m c d da h k M G T P E Z 
 // safe only if that symbol stands alone, or is multiplied or divided by another.
 fn takes_prefix(unit: Str) -> Bool {
   prefixable_units.words().any(first => {
-    unit.strip_prefix(first) is some(rest) and (rest.is_empty() or starts_another_factor(rest))
+    unit.strip_prefix(first) is some(rest)
+      and (rest.is_empty() or starts_another_factor(respelled(rest)))
   })
+}
+
+// Returns `text` with * for each times sign, and one space for each run of whitespace, or none if
+// that's beside a * or a /.
+fn respelled(text: Str) -> Text {
+  var plain = ""
+  for c in text.chars {
+    if c.is_space() {
+      if plain.bytes.last() is not some(' ' | '*' | '/') { plain.push(' ') }
+    } else if c is '/' | '·' | '⋅' | '*' | '×' {
+      if plain.ends_with(" ") { _ = plain.pop() }
+      plain.push(if c == '/' { '/' } else { '*' })
+    } else {
+      plain.push_char(c)
+    }
+  }
+
+  plain
 }
 
 fn starts_another_factor(rest: Str) -> Bool {
   if rest.starts_with(" per ") { return true }
-  for sign in ["/", " / ", "·", "⋅", "*"] {
-    // This turns away the power in "m**2".
-    if rest.strip_prefix(sign) is some(factor) {
-      return factor.starts_with("(") or starts_with_symbol(factor)
-    }
+  if rest.strip_prefix("/") is some(divisor) { return not divisor.is_empty() }
+
+  // This turns away the power in "m**2".
+  if rest.strip_prefix("*") is some(factor) {
+    return factor.starts_with("(") or starts_with_symbol(factor)
   }
 
   // A space or a dot may only look like a product, as in "m to the fourth" and "A.U.".
@@ -80,7 +99,7 @@ fn starts_another_factor(rest: Str) -> Bool {
 // Any word could be a power, so each has to be a known unit, up to where a divisor begins.
 fn is_product_of_units(text: Str) -> Bool {
   product = text.cut('/').0.cut_text(" per ").0
-  is_abbreviation = product.words().any(word => word.ends_with("."))
+  is_abbreviation = product.ends_with(".") or product.contains(". ") or product.contains(".*")
   not is_abbreviation
     and starts_with_symbol(product.trim_prefix("("))
     and symbols_in(product).all(is_unit)
