@@ -176,6 +176,16 @@ test "cells line up by characters, with each part after the widest before it" {
   ]
 }
 
+test "cells line up in a terminal, with wide characters and combining marks in their labels" {
+  labels = [("統計", "系統"), ("stat", "syst"), ("the\u{301}", "σ")]
+  column = Column(labels.map(((a, b)) => labelled("125.38", [(a, "0.11"), (b, "0.08")])))
+  expect column.text_cells() == [
+    "125.38 ± 0.11 (統計) ± 0.08 (系統)",
+    "125.38 ± 0.11 (stat) ± 0.08 (syst)",
+    "125.38 ± 0.11 (the\u{301})  ± 0.08 (σ)   ",
+  ]
+}
+
 test "parenthesized cells have no spaces between their parts" {
   column = Column(lengths(), style: Style { ..in_meters, notation: :parenthesized })
   expect column.text_cells()
