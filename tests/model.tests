@@ -465,6 +465,52 @@ test "so does each row of a column, with one exponent" (samples: List<Sample>, c
   check_column(samples, choices)
 }
 
+// What a label may be made of, and how many columns a terminal gives it.
+table Glyph | spelling: Str | columns: Int {
+  latin     | "a"           | 1
+  greek     | "σ"           | 1
+  sign      | "±"           | 1
+  han       | "統"          | 2
+  hangul    | "한"          | 2
+  fullwidth | "Ａ"          | 2
+  halfwidth | "ｱ"           | 1
+  astral    | "\u{20bb7}"   | 2
+  accent    | "\u{301}"     | 0
+  voicing   | "\u{3099}"    | 0
+}
+
+// Returns `text` with an x for each column that a glyph takes.
+fn as_columns(text: Str) -> Text {
+  var ascii: Text = text
+  for glyph in Glyph.all {
+    ascii = ascii.replace(glyph.spelling, "x".repeat(glyph.columns))
+  }
+
+  ascii
+}
+
+// Each label ends in its position, so that none is repeated.
+fn labelled_cells(rows: [List<Text>], style: Style) -> List<Text> {
+  measurements = rows.map(labels => {
+    var parts = [Part(Number(1))].list()
+    for at, label in labels { parts.push(Part(Number(at), "{label}{at}")) }
+    Measurement.of_parts(Number(7), parts)
+  })
+
+  Column(measurements, style: style).text_cells()
+}
+
+test "cells take the same columns as they would with ASCII labels of the same widths" (
+  glyphs: List<List<List<Glyph>>>,
+  symbols: Symbols,
+) {
+  rows = glyphs.map(row => row.map(label => label.map(glyph => glyph.spelling).join("")))
+  cells = labelled_cells(rows, Style { symbols }).map(as_columns)
+  expect cells.all(cell => cell.size == cells[0].size)
+  expect cells
+    == labelled_cells(rows.map(row => row.map(as_columns)), Style { symbols }).map(as_columns)
+}
+
 // A random sample seldom has all three numbers zero.
 test "so does an exact zero, singly or anywhere in a column" (
   samples: List<Sample>,
