@@ -28,7 +28,7 @@
 - Parts are written in the order that they were given, even one that's zero. In plus-minus notation a label follows its part in parentheses, and in parenthesized notation it's left out.
 - A measurement needs at least one part, and no two may have the same label. A label that's empty or all whitespace is no label.
 - In HTML's plus-minus notation, a no-break space precedes each lopsided part but the first. A label is escaped, and any spaces inside it stay as they are.
-- In plus-minus text cells, each part starts after the widest of the parts before it in any row. Widths count Unicode code points. Parenthesized cells have no spaces between parts.
+- In plus-minus text cells, each part starts after the widest of the parts before it in any row. A character of ambiguous width takes one column, an emoji two, and a control character none. Parenthesized cells have no spaces between parts.
 - The `plus` and `minus` of a measurement with several parts are those of its first part.
 - A side that's zero is written as zero, as in `25.000 +0.021/-0.000`. Two sides that round alike are written once, with ±.
 - A value that rounds to zero has no minus sign.

@@ -62,7 +62,7 @@ The total's upper side is the square root of the sum of the squares of the parts
 - If a part would round to zero there, they all end at the first finer place where none does, as in `512.35 ± 12.30 ± 0.04`.
 - Whitespace around a label is ignored, as it is around a number, so `stat ` repeats `stat`. Case and inner spaces count.
 - Parenthesized notation leaves the labels out, as in `125.38(11)(8)`.
-- A column's rows may have different parts. In plus-minus text cells, the first parts line up, and so do the second, and so on.
+- A column's rows may have different parts. In plus-minus text cells, the first parts line up, and so do the second, and so on. Cells are measured in a terminal's columns: two for a wide East Asian character, none for a combining mark, and one for `±` or a Greek letter.
 - To read the numbers back, call `.parts()` on a `Measurement` or a `Rounded`. Their `plus` and `minus` are only the first part's, unless the `Rounded` is a total.
 
 ## Options

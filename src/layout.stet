@@ -69,15 +69,14 @@ pub spec fn is_text_cell(
   }
 }
 
-// How many spaces a cell has before its value, after its value, and after its uncertainty, and the
-// widths that its parts are padded to.
-pub spec data Padding { before: Int, between: Int, widths: List<Size>, after: Int }
+// How many spaces a cell has before its value, after its value, after each part, and at its end.
+pub spec data Padding { before: Int, between: Int, gaps: List<Int>, after: Int }
 
 pub spec fn is_padded(output: [u8], figures: Figures, notation: Notation, medium: Medium) -> Bool {
   opaque
 
   any padding: Padding {
-    (notation is :plus_minus or (padding.between == 0 and padding.widths.size == 0))
+    (notation is :plus_minus or (padding.between == 0 and padding.gaps.size == 0))
       and output == padded(figures, padding, notation, medium)
   }
 }
@@ -86,7 +85,7 @@ pub spec fn padded(figures: Figures, padding: Padding, notation: Notation, mediu
   repeated_byte(' ', padding.before)
     + signed_value(figures, medium)
     + repeated_byte(' ', padding.between)
-    + margins(figures.margins, padding.widths, notation, medium)
+    + margins(figures.margins, padding.gaps, notation, medium)
     + repeated_byte(' ', padding.after)
 }
 
@@ -100,13 +99,13 @@ pub spec fn signed_value(figures: Figures, medium: Medium) -> [u8] {
   (if figures.is_negative { minus_sign(medium) } else { "" }) + figures.value
 }
 
-// Every part, one after another, with spaces after each that's narrower than its width.
-pub spec fn margins(parts: [Margin], widths: [Size], notation: Notation, medium: Medium) -> [u8] {
+// Every part, one after another, each followed by its gap if it has one.
+pub spec fn margins(parts: [Margin], gaps: [Int], notation: Notation, medium: Medium) -> [u8] {
   last = parts.last() else return ""
   at = parts.size - 1
-  bare = margin(last, at == 0, notation, medium)
-  margins(parts[..at], widths, notation, medium)
-    + if at < widths.size { bare.pad_end(widths[at], ' ') } else { bare }
+  margins(parts[..at], gaps, notation, medium)
+    + margin(last, at == 0, notation, medium)
+    + repeated_byte(' ', gaps.get(at) else 0)
 }
 
 pub spec fn margin(part: Margin, is_first: Bool, notation: Notation, medium: Medium) -> [u8] {

@@ -1,5 +1,6 @@
 // Writes measurements as plain text.
 
+import unicode
 import ./figures { Figures, Margin }
 import ./layout { medium_of }
 import ./rounded { Rounded }
@@ -33,7 +34,8 @@ pub fn heading(scale: Scale, symbols: Symbols) -> Text {
   if scale.has_unit() { "{power} {unit(scale, symbols)}" } else { power }
 }
 
-// Returns each value and its uncertainty, padded to one width, with the decimal points in line.
+// Returns each value and its uncertainty, padded to one width in a terminal, with the decimal
+// points in line.
 pub fn aligned(rows: [Figures], style: Style) -> List<Text> {
   spec medium = medium_of(style.symbols)
   claim result.size == rows.size
@@ -45,41 +47,46 @@ pub fn aligned(rows: [Figures], style: Style) -> List<Text> {
 
   // A ± lines up too, but parentheses have to touch the digits that they count.
   value_width = if style.notation is :plus_minus { widest(values, Str.char_count) } else { 0 }
-  widths: List<Size> = if style.notation is :plus_minus { margin_widths(rows, style) } else { [] }
+  gaps = margin_gaps(rows, style)
   cells = List.filled_by(rows.size, i => {
-    with_margins(values[i].pad_end(value_width), rows[i], widths, style)
+    with_margins(values[i].pad_end(value_width), rows[i], gaps[i], style)
   })
 
-  cell_width = widest(cells, Str.char_count)
-  prove every at in 0..rows.size {
-    layout.is_padded(cells[at].pad_end(cell_width), rows[at], style.notation, medium)
-  } by {
-    padding = layout.Padding {
+  cell_width = widest(cells, columns)
+  List.filled_by(rows.size, at => {
+    after = cell_width - columns(cells[at])
+    cell = cells[at] + " ".repeat(after)
+    spec padding = layout.Padding {
       before: whole_width - whole_size(bare[at]),
       between: max(value_width - values[at].char_count(), 0),
-      widths,
-      after: cell_width - cells[at].char_count(),
+      gaps: gaps[at],
+      after,
     }
 
-    prove cells[at].pad_end(cell_width) == layout.padded(rows[at], padding, style.notation, medium)
-  }
-
-  cells.map(cell => cell.pad_end(cell_width))
+    prove cell == layout.padded(rows[at], padding, style.notation, medium)
+    prove layout.is_padded(cell, rows[at], style.notation, medium)
+    cell
+  })
 }
 
-// Returns how wide the widest first part is, then the widest second, and so on. It leaves out the
-// last position, since nothing comes after that.
-fn margin_widths(rows: [Figures], style: Style) -> List<Size> {
+// Returns, for each row, how many spaces make its first part as wide as any row's, then its second,
+// and so on. It leaves out the last position, since nothing comes after that.
+fn margin_gaps(rows: [Figures], style: Style) -> List<List<Int>> {
+  claim result.size == rows.size
+  claim style.notation is :plus_minus or every gaps in result { gaps.size == 0 }
+
   most_parts = rows.map(row => row.margins.size).max() else 0
-  var widths = List<Size>.filled(max(most_parts - 1, 0), 0)
-  for row in rows {
-    for at, part in row.margins.first_items(widths.size) {
-      widths[at] = max(widths[at], margin(part, style).char_count())
-    }
+  count = if style.notation is :plus_minus { max(most_parts - 1, 0) } else { 0 }
+  widths = rows.map(row => row.margins.first_items(count).map(part => columns(margin(part, style))))
+  var most = List<Size>.filled(count, 0)
+  for row in widths {
+    for at, width in row { most[at] = max(most[at], width) }
   }
 
-  widths
+  widths.map(row => List.filled_by(row.size, at => most[at] - row[at]))
 }
+
+fn columns(text: Str) -> Size { unicode.display_width(text) }
 
 fn whole_size(number: Str) -> Size { number.find_or_end('.') }
 
@@ -93,15 +100,15 @@ fn value(figures: Figures) -> Text {
   if figures.is_negative { "-{figures.value}" } else { figures.value }
 }
 
-// Returns `start` and then every part, each padded to its width if it has one.
-fn with_margins(take start: Text, figures: Figures, widths: [Size], style: Style) -> Text {
+// Returns `start` and then every part, each followed by its gap if it has one.
+fn with_margins(take start: Text, figures: Figures, gaps: [Int], style: Style) -> Text {
   spec medium = medium_of(style.symbols)
-  claim result == start + layout.margins(figures.margins, widths, style.notation, medium)
+  claim result == start + layout.margins(figures.margins, gaps, style.notation, medium)
 
   var text = start
   for at, part in figures.margins {
-    bare = margin(part, style)
-    text += if widths.get(at) is some(width) { bare.pad_end(width) } else { bare }
+    text += margin(part, style)
+    if gaps.get(at) is some(gap) { text += " ".repeat(gap) }
   }
 
   text
