@@ -34,6 +34,20 @@ test "a number that's too long in full is refused, unless the caller allows it" 
   expect Number.parse("1e5000", max_digits: 5001) == Number(1, 5000)
 }
 
+test "leading zeros before the point don't count against the limit" {
+  expect Number.parse(each("0.12345E+05", "1.2345E+04", "0012345"), max_digits: 5) == Number(12345)
+  expect Number.parse("0.12345", max_digits: 5) == Number(12345, -5)
+  expect Number.parse("0.00001", max_digits: 5) == Number(1, -5)
+  expect Number.parse("0.1e5000") == Number(1, 4999)
+}
+
+test "every other digit counts, and a zero counts as if it ended in 1" {
+  text = each("0.123456E+06", "1.23450", "0.000001", "0e5", "0.000000")
+  expect Number.parse(text, max_digits: 5) fails :too_many_digits(5)
+  expect Number.parse("0e4", max_digits: 5) == Number(0, 4)
+  expect Number.parse("0e5000") fails :too_many_digits(5000)
+}
+
 test "any coefficient and exponent read back" (coefficient: Int, exponent: i8) {
   expect Number.parse("{coefficient}e{exponent}") == Number(coefficient, exponent)
 }
