@@ -49,11 +49,12 @@ pub fn Number.new(coefficient: Int, exponent: i32 = 0) -> Number {
 // Reads text such as "-12.50", ".5" or "6.674e-11". Whitespace around it is ignored.
 pub fn Number.parse(text: Str, max_digits: MaxDigits = default_max_digits) -> Number fails Problem {
   // Only the limit refuses a decimal number, and one that's read keeps its sign and every digit.
+  // The limit goes by the number and its last place, and not by how they're spelled.
   claim if decimal.split(unicode.trim(text)) is some(parts) {
+    size = value_of_digits(parts.whole + parts.fraction, 10)
     last = parts.exponent - parts.fraction.size
-    fails == (max(parts.whole.size + parts.exponent, 0) - min(last, 0) > max_digits)
+    fails == (max(exact.digit_count(size) + last, 0) - min(last, 0) > max_digits)
       and if succeeds {
-        size = value_of_digits(parts.whole + parts.fraction, 10)
         result.coefficient.value() == (if parts.is_negative { -size } else { size })
           and result.exponent == last
       }
