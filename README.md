@@ -48,7 +48,7 @@ A new version may add a field to one of the package's values. A program that tak
 | Write only the total of the parts | `.round_total(policy)` in place of `.round`, or `Column.of_totals(measurements, policy, style)` |
 | Put that exponent in a table's heading | `.text_heading()` and `.text_cells()`, or `.html_heading()` and `.html_cells()` |
 
-Making a number, a part or a measurement fails with a `Problem` for text that isn't a decimal number, a float that isn't finite, or a negative uncertainty. It also fails for text that would have more than 5,000 digits when written out in full, such as `1e5000`, unless you pass a larger `max_digits` to `Number.parse`. `Measurement.of_parts` fails with a `PartsProblem` if there are no parts, or two have the same label. Rounding and writing can't fail.
+Making a number, a part or a measurement fails with a `Problem` for text that isn't a decimal number, a float that isn't finite, or a negative uncertainty. It also fails for text that would have more than 5,000 digits when written out in full, such as `1e5000`, unless you pass a larger `max_digits` to `Number.parse`. Leading zeros before the point don't count, so 0.12345 has five digits and 0.001 has three. A zero counts as if its last digit were 1, so `0e5000` is refused too. `Measurement.of_parts` fails with a `PartsProblem` if there are no parts, or two have the same label. Rounding and writing can't fail.
 
 ## Floats
 A float counts as the decimal that it prints as, whether it's an `F32` or an `F64`, and one call may have both. Pass an `F32` as it is, since an `F64` keeps all of its digits, and `F64(x)` turns a 32-bit 9.81 into 9.8100004196167.
@@ -99,7 +99,7 @@ With `Policy { max_decimals: 2 }`, 12.3446 ± 0.0234 is `12.34 ± 0.02`. A measu
 These are proved for every input. A *side* is the plus or the minus of an uncertainty, and a *place* is the decimal place where a number ends.
 
 **Reading**
-- `Number.parse` keeps the sign, the exponent and every digit that std's `decimal.split` finds in your text. It refuses only text that isn't a decimal number, or that would have more than `max_digits` digits in full.
+- `Number.parse` keeps the sign, the exponent and every digit that std's `decimal.split` finds in your text. It refuses only text that isn't a decimal number, or that would have more than `max_digits` digits in full, counted as above.
 - `Measurement(…)`, `Part(…)` and their `.lopsided` keep your numbers as they are, and refuse only a negative uncertainty. A label loses just the whitespace around it, and no part has a label with any.
 - `Measurement.of_parts` keeps your value and every part, in order. It refuses only an empty list, or two parts with the same label. Any number of parts may have no label.
 

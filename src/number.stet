@@ -23,8 +23,8 @@ pub Problem is Shown {
   }
 }
 
-// How many digits a number may have when it's written out with no exponent. The top of the range
-// is the largest exponent that a Number can hold.
+// How many digits a number may have when it's written out with no exponent or leading zeros
+// before the point. The top of the range is the largest exponent that a Number can hold.
 pub type MaxDigits = Int where 1 <= it <= 0x7fff_ffff
 
 pub const default_max_digits: MaxDigits = 5_000
@@ -63,7 +63,7 @@ pub fn Number.parse(text: Str, max_digits: MaxDigits = default_max_digits) -> Nu
   }
 
   written = decimal.split(unicode.trim(text)) else fail :not_a_number(text)
-  digits = written.digits()
+  digits = without_leading_zeros(written.digits())
   exponent = written.scale()
 
   // Without this, a few characters such as "1e2000000000" could ask for gigabytes of output.
@@ -75,6 +75,18 @@ pub fn Number.parse(text: Str, max_digits: MaxDigits = default_max_digits) -> Nu
     coefficient: big.Integer.from_sign_and_magnitude(written.is_negative, magnitude),
     exponent: i32(exponent),
   }
+}
+
+// Zero keeps its last digit.
+fn without_leading_zeros(digits: Str) -> Text {
+  proved require digits.size > 0 and every c in digits.bytes { '0' <= c <= '9' }
+  spec size = value_of_digits(digits, 10)
+  claim exact.is_whole_number(result, size) and result.size == exact.digit_count(size)
+
+  first = min(digits.skip(0, "0"), digits.size - 1)
+  proof exact.leading_zeros_add_nothing(digits[..first], digits[first..])
+  proof one_decimal(digits[first..])
+  digits[first..]
 }
 
 // An F32 or an F64. A parameter of type F64 would take an F32 too, but widen 2.675 to
