@@ -1,8 +1,5 @@
 # Notes
 
-## Open questions
-- With a limit of 2 decimals, 12.3446 ± 0.0023 would be `12.34 ± 0.00`, which breaks rule 2 and SPEC.md. So on just those inputs the limit gives way, as little as it can, and that's `12.345 ± 0.002`. Is that what you want? The other way is `12.34 ± 0.01`, which keeps the limit, but rounds the uncertainty up when you didn't ask for that. A policy with `rounds_uncertainty_up` gives that answer today.
-
 ## Rules that must always hold
 1. My value and all the parts of its uncertainty end at the same decimal place, even when rounding carries into a new digit.
 2. An uncertainty, or a part of one, that isn't zero never prints as zero.
@@ -23,7 +20,7 @@
 - The smaller nonzero side of a lopsided uncertainty sets the decimal place, so the larger may show more digits than the policy asks for, as in `10.000 +5.000/-0.003`.
 - The total sets the decimal place as a single uncertainty would, and the parts end there, so a part may show fewer digits than the policy asks for. If a nonzero side of a part would round to zero there, they all end at the first finer place where none does, as in `512.35 ± 12.30 ± 0.04`.
 - A limit on decimals, from 0 to 255, counts them in the numbers as they were given, before any exponent or prefix. A measurement that would end past the limit ends at it, even after a carry. Each row of a column is limited by itself, and a value with no uncertainty isn't limited.
-- If a nonzero side that's written would round to zero at the limit, every number ends at the first finer place where none does. So a small part can take its measurement past the limit, while their total alone stays within it.
+- If a nonzero side that's written would round to zero at the limit, every number ends at the first finer place where none does, so with a limit of 2, 12.3446 ± 0.0023 is `12.345 ± 0.002`. A small part can take its measurement past the limit, while their total alone stays within it.
 - Ties and rounding up apply to each part and to the total. A total that's written alone has no label.
 - Parts are written in the order that they were given, even one that's zero. In plus-minus notation a label follows its part in parentheses, and in parenthesized notation it's left out.
 - A measurement needs at least one part, and no two may have the same label. A label that's empty or all whitespace is no label.

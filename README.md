@@ -53,6 +53,8 @@ Making a number, a part or a measurement fails with a `Problem` for text that is
 ## Floats
 A float counts as the decimal that it prints as, whether it's an `F32` or an `F64`, and one call may have both. Pass an `F32` as it is, since an `F64` keeps all of its digits, and `F64(x)` turns a 32-bit 9.81 into 9.8100004196167.
 
+**The noise in a computed float counts as measured.** 3 × 0.1 prints as 0.30000000000000004, so with `rounds_uncertainty_up` that uncertainty is 0.31. If that matters, round it yourself and pass the text.
+
 A bare whole number such as 1500, or any other `Int`, counts as the nearest `F64`. To keep every digit of one above 2^53, use `Number(n)`. One that's too large for an `Int` needs a point or an exponent, as in `1e20`.
 
 ## Parts and their total
@@ -83,7 +85,7 @@ The first choice in each row is the default.
 | `symbols` | `:unicode`, or `:ascii` for `(1.234 +/- 0.056)e-6`. HTML ignores it. |
 
 - `:automatic` uses an exponent only below 0.0001, or where a number would otherwise end in zeros that weren't measured. So 12345 ± 678 is `(1.235 ± 0.068) × 10⁴`. Use `:fixed(0)` if you'd rather have `12350 ± 680`.
-- `:prefix` falls back on an engineering exponent if there's no unit, beyond quecto and quetta, and for a unit that a prefix could distort, such as `m²`, `kg` or `in`. src/prefix.stet lists the units that take one. A compound takes it on its first symbol, as in `mg/100 g` and `kN × m`, and is otherwise written as you gave it. It goes by spelling, so `g` is always grams and `m` is always meters. If you mean gravities or miles, use `:engineering`.
+- `:prefix` falls back on an engineering exponent if there's no unit, beyond quecto and quetta, and for a unit that a prefix could distort, such as `m²`, `kg` or `in`. src/prefix.stet lists the units that take one. A compound takes it on its first symbol, as in `mg/100 g` and `kN × m`, and is otherwise written as you gave it. It goes by spelling, so `g` is always grams and `m` is always meters. **Even `m/z` is read as meters,** and may become `km/z`. If you mean gravities, miles or a mass-to-charge ratio, use `:engineering`.
 - An exact zero, whose value and uncertainty were all given as zero, is a bare `0 ± 0` or `0(0)` under an exponent or a prefix, as in `(0 ± 0) × 10³⁰ kg`. With neither, it keeps its decimals, as in `0.00 ± 0.00`.
 - The smaller nonzero side of a lopsided uncertainty sets the decimal place.
 

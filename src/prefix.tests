@@ -122,6 +122,10 @@ test "so does a unit that's divided by nothing" {
   expect written("1500", "25", unit) == "(1.500 ± 0.025) × 10³ {unit}"
 }
 
+test "a unit goes by its spelling, so m/z is read as meters" {
+  expect written("1296.685", "0.012", "m/z") == "(1.296685 ± 0.000012) km/z"
+}
+
 // The SI's units that have no prefix of their own, and then the others that take one in practice.
 // A unit belongs here only if a prefix on it can't be read as anything else.
 const metric_units = """

@@ -48,6 +48,10 @@ test "a bare number is a 64-bit float" {
   expect Measurement.of_floats(F32(1), 0.123456789012).plus == Number.parse("0.123456789012")
 }
 
+test "the noise in a computed float counts as measured" {
+  expect Measurement.of_floats(1.0, 3.0 * F64(0.1)).round(rounding_up).to_text() == "1.00 ± 0.31"
+}
+
 type Positive = F32 where it > 0
 type Reader { read: fn(F64) -> Number fails Problem }
 
