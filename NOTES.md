@@ -1,5 +1,9 @@
 # Notes
 
+## Open questions
+- Today's calls have to keep working, but one kind can't. To tell an `F32` from an `F64`, the float calls are generic, and Stet then makes a bare whole number an `Int`. So one that's too large for that, such as `100000000000000000000`, no longer compiles, and has to be `1e20`. Is that acceptable? The other way is separate calls for `F32`, which would leave the present ones giving wrong digits for it.
+- `N·foo` has always taken a prefix, since a word after a times sign is a factor and not a power. Spaces and `×` make no difference, so `N · foo` and `N×foo` take one too. Should an unknown word keep the exponent there as well, as it does in `N foo`? That would change the answer for `N·foo`.
+
 ## Rules that must always hold
 1. My value and all the parts of its uncertainty end at the same decimal place, even when rounding carries into a new digit.
 2. An uncertainty, or a part of one, that isn't zero never prints as zero.

@@ -55,7 +55,7 @@ A float counts as the decimal that it prints as, whether it's an `F32` or an `F6
 
 **The noise in a computed float counts as measured.** 3 × 0.1 prints as 0.30000000000000004, so with `rounds_uncertainty_up` that uncertainty is 0.31. If that matters, round it yourself and pass the text.
 
-A bare whole number such as 1500, or any other `Int`, counts as the nearest `F64`. To keep every digit of one above 2^53, use `Number(n)`. One that's too large for an `Int` needs a point or an exponent, as in `1e20`.
+A bare whole number such as 1500, or any other `Int`, counts as the nearest `F64`, so `1 / 2` is 0. To keep every digit of one above 2^53, use `Number(n)`. One that's too large for an `Int` needs a point or an exponent, as in `1e20`.
 
 ## Parts and their total
 The total's upper side is the square root of the sum of the squares of the parts' upper sides, and its lower side is found likewise. **This assumes that the sources are independent.** If they're correlated, work out the total yourself.
