@@ -1,9 +1,5 @@
 # Notes
 
-## Open questions
-- Today's calls have to keep working, but one kind can't. To tell an `F32` from an `F64`, the float calls are generic, and Stet then makes a bare whole number an `Int`. So one that's too large for that, such as `100000000000000000000`, no longer compiles, and has to be `1e20`. Is that acceptable? The other way is separate calls for `F32`, which would leave the present ones giving wrong digits for it.
-- `N·foo` has always taken a prefix, since a word after a times sign is a factor and not a power. Spaces and `×` make no difference, so `N · foo` and `N×foo` take one too. Should an unknown word keep the exponent there as well, as it does in `N foo`? That would change the answer for `N·foo`.
-
 ## Rules that must always hold
 1. My value and all the parts of its uncertainty end at the same decimal place, even when rounding carries into a new digit.
 2. An uncertainty, or a part of one, that isn't zero never prints as zero.
@@ -33,7 +29,7 @@
 - The `plus` and `minus` of a measurement with several parts are those of its first part.
 - A side that's zero is written as zero, as in `25.000 +0.021/-0.000`. Two sides that round alike are written once, with ±.
 - A value that rounds to zero has no minus sign.
-- A 32-bit 2.675 is a tie, as a 64-bit one is. A 64-bit float keeps all of its digits, even if it was made from a 32-bit one. A whole number that's passed for a float counts as the nearest 64-bit one.
+- A 32-bit 2.675 is a tie, as a 64-bit one is. A 64-bit float keeps all of its digits, even if it was made from a 32-bit one. Any `Int` that's passed for a float counts as the nearest 64-bit one, and a bare whole number that's too large for an `Int` has to be written as `1e20`.
 - Whitespace around a number is ignored. A decimal comma or a thousands separator is refused.
 - Text may have 5,000 digits unless the caller allows more. A far-off `:fixed(n)` or `Number(…)` has no limit.
 - In parentheses an uncertainty has no decimal point, so 12.3 ± 1.2 is `12.3(12)`.
@@ -43,7 +39,7 @@
 - With no unit, `:prefix` writes just what `:engineering` does, as in `(12.3 ± 1.2) × 10⁻³`.
 - Units go by their spelling, so `g` is always grams.
 - A compound unit takes its prefix on the first symbol, as in `km/s`. It keeps an exponent if that symbol has a power.
-- After that symbol, any run of whitespace counts as one space, and spaces beside `/`, `·`, `⋅`, `*` or `×` make no difference. The last four all multiply, and the unit takes a prefix if a letter or a parenthesis follows, so `m × 10³` and `m ** 2` keep an exponent. A `/` divides by whatever follows it, as in `mg/100 g`, but `m/` keeps an exponent.
+- After that symbol, any run of whitespace counts as one space, and spaces beside `/`, `·`, `⋅`, `*` or `×` make no difference. The last four all multiply, and the unit takes a prefix if a letter or a parenthesis follows, even in an unknown word as in `N·foo`. So `m × 10³` and `m ** 2` keep an exponent. A `/` divides by whatever follows it, as in `mg/100 g`, but `m/` keeps an exponent.
 - If a space or a dot follows that symbol, the unit takes a prefix only if each word before any `/` or `per` is a known unit, as in `kN m`, or is `rms`, `ac` or `dc`. So `m (squared)` and `g force` keep an exponent, and so does a dotted abbreviation such as `s.d.`, even in `s.d.·m`.
 - Plain text uses the ASCII hyphen for minus. HTML uses U+2212, and no-break spaces.
 - With `:ascii`, micro is `u`. The unit is always written as it was given.
