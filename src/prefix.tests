@@ -122,6 +122,12 @@ test "so does a unit that's divided by nothing" {
   expect written("1500", "25", unit) == "(1.500 ± 0.025) × 10³ {unit}"
 }
 
+test "an unknown word takes a prefix after a times sign, but not after a space" {
+  unit = each("N·foo", "N · foo", "N×foo", "N·(m s)")
+  expect written("1500", "25", unit) == "(1.500 ± 0.025) k{unit}"
+  expect written("1500", "25", "N foo") == "(1.500 ± 0.025) × 10³ N foo"
+}
+
 test "a unit goes by its spelling, so m/z is read as meters" {
   expect written("1296.685", "0.012", "m/z") == "(1.296685 ± 0.000012) km/z"
 }

@@ -73,6 +73,13 @@ test "the Particle Data Group's rule changes at 355 and 950" {
   expect counts(Measurement.parse("0.827", "0.9999"), pdg) == "8 10 10 e-1"
 }
 
+test "the Particle Data Group's rule goes by the uncertainty before it's rounded up" {
+  policy = Policy { digits: :pdg, rounds_uncertainty_up: true }
+  expect Measurement.parse("0.827", "0.3541").round(policy).to_text() == "0.83 ± 0.36"
+  expect Measurement.parse("0.827", "0.355").round(policy).to_text() == "0.8 ± 0.4"
+  expect Measurement.parse("0.827", "0.901").round(policy).to_text() == "0.8 ± 1.0"
+}
+
 // Returns 1.00 with these parts, which count hundredths.
 fn with_parts(parts: [(Int, Int, Str)]) -> Rounded {
   all = parts.map(((plus, minus, label)) => {

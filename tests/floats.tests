@@ -1,6 +1,6 @@
 // Floats of either size, as a caller meets them.
 
-import uncertainty { Measurement, Number, Part, Policy, Problem }
+import uncertainty { Measurement, Number, Part, Policy, Problem, Style }
 
 const rounding_up = Policy { rounds_uncertainty_up: true }
 
@@ -35,6 +35,11 @@ test "a 32-bit float that's infinite or NaN is refused" {
   expect written(1, bad) fails :not_finite
 }
 
+test "an infinite float is refused in plain words" {
+  refusal = ("{Number.of_float(F64.infinity()).exponent}") catch problem { "{problem}" }
+  expect refusal == "a number is infinite or NaN"
+}
+
 test "a 64-bit float keeps all of its digits, even if it was made from a 32-bit one" {
   gravity = each(9.8100004196167, F64(F32(9.81)))
   expect Measurement.of_floats(gravity, 0.0).round().to_text()
@@ -46,6 +51,20 @@ test "a bare number is a 64-bit float" {
   expect Part.of_float(25) == Part.parse("25")
   expect Number.of_float(1 << 60) == Number.parse("1152921504606847000")
   expect Measurement.of_floats(F32(1), 0.123456789012).plus == Number.parse("0.123456789012")
+}
+
+test "a bare whole number is the nearest 64-bit float, while a Number keeps every digit" {
+  expect Measurement.of_floats(123456789, 25).round().to_text() == "123456789 ± 25"
+  expect Measurement.of_floats(9007199254740993, 0).round().to_text() == "9007199254740992 ± 0"
+  expect Measurement(Number(9007199254740993), Number(0)).round().to_text()
+    == "9007199254740993 ± 0"
+}
+
+test "a large float with no uncertainty keeps every zero that it prints with" {
+  style = Style { exponent: :scientific }
+  expect Measurement.of_floats(4.7e18, 0).round().to_text(style)
+    == "(4.700000000000000000 ± 0.000000000000000000) × 10¹⁸"
+  expect Measurement.parse("4.7e18", "0").round().to_text(style) == "(4.7 ± 0.0) × 10¹⁸"
 }
 
 test "the noise in a computed float counts as measured" {

@@ -65,6 +65,13 @@ test "decimals are counted before any exponent or prefix" {
   expect voltage.to_text(Style { exponent: :scientific, unit: "V" }) == "(4.7 ± 0.2) × 10⁻² V"
 }
 
+test "a limit may take away a prefix, and so add decimals to what's written" {
+  voltage = Measurement.parse("0.47126", "0.0231")
+  style = Style { exponent: :prefix, unit: "V" }
+  expect voltage.round().to_text(style) == "(471 ± 23) mV"
+  expect voltage.round(two_decimals).to_text(style) == "(0.47 ± 0.02) V"
+}
+
 test "an exact value isn't limited" {
   expect written("3.14159", "0", two_decimals) == "3.14159 ± 0.00000"
 

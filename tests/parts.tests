@@ -1,7 +1,7 @@
 // Uncertainties with several parts, as a caller meets them.
 
 import markup
-import uncertainty { Column, Measurement, Number, Part, Policy, Style }
+import uncertainty { Column, Measurement, Number, Part, Policy, Rounded, Style }
 
 const parenthesized = Style { notation: :parenthesized }
 const rounding_up = Policy { rounds_uncertainty_up: true }
@@ -56,6 +56,25 @@ test "a part may be lopsided" {
   expect ratio.round().to_html().text()
     == "0.846&nbsp;±&nbsp;0.041&nbsp;(stat)&nbsp;<sup>+0.013</sup><sub>−0.022</sub>&nbsp;(A&amp;B)"
   expect ratio.round_total().to_text() == "0.846 +0.043/-0.047"
+}
+
+test "plus and minus are the first part's or the total's, as fields or in a pattern" {
+  parts = [Part.parse_lopsided("0.1123", "0.0456", "stat"), Part.parse("0.0794", "syst")]
+  mass = Measurement.of_parts(Number.parse("125.3812"), parts)
+  expect mass.plus == Number(1123, -4) and mass.minus == Number(456, -4)
+
+  Measurement { plus, minus, .. } = mass
+  expect plus == Number(1123, -4) and minus == Number(456, -4)
+
+  rounded = mass.round()
+  expect rounded.to_text() == "125.381 +0.112/-0.046 (stat) ± 0.079 (syst)"
+  expect rounded.place == -3 and rounded.plus.to_int() == 112 and rounded.minus.to_int() == 46
+
+  total = mass.round_total()
+  expect total.to_text() == "125.381 +0.138/-0.092"
+
+  Rounded { plus: upper, minus: lower, .. } = total
+  expect upper.to_int() == 138 and lower.to_int() == 92
 }
 
 test "a part that would vanish takes every number to a finer place" {
@@ -184,6 +203,11 @@ test "cells line up in a terminal, with wide characters and combining marks in t
     "125.38 ± 0.11 (stat) ± 0.08 (syst)",
     "125.38 ± 0.11 (the\u{301})  ± 0.08 (σ)   ",
   ]
+}
+
+test "an emoji in a label takes two columns" {
+  column = Column(["🔬", "lab"].map(label => labelled("1", [(label, "0.3"), ("", "0.4")])))
+  expect column.text_cells() == ["1.00 ± 0.30 (🔬)  ± 0.40", "1.00 ± 0.30 (lab) ± 0.40"]
 }
 
 test "parenthesized cells have no spaces between their parts" {
