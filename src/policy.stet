@@ -3,7 +3,11 @@
 import big
 import ./exact
 import ./number { Number, Place }
-import ./root { compare }
+import ./policy_spec {
+  is_past_limit, is_too_fine, is_too_fine_for_total, keeps_digits, limit_in_halves, rounds_side,
+  rounds_total, too_fine_is_too_many, total_survives_at_its_own_place, total_vanishes, vanishes,
+}
+import ./root
 import ./total { Total }
 
 pub type DigitCount = u8 where it >= 1
@@ -36,67 +40,8 @@ fn Policy.limit_above(self, place: Place) -> Place? {
   if place < limit { limit } else { none }
 }
 
-// Whether a number that ended at `place` would have more decimals than the policy allows.
-pub spec fn is_past_limit(policy: Policy, place: Int) -> Bool {
-  policy.max_decimals is some(most) and -place > most
-}
-
 internal fn Policy.uncertainty_mode(self) -> Round {
   if @rounds_uncertainty_up { :up } else { @ties.mode }
-}
-
-// Whether `count` units of `place` are the nearest to `number`. This and `rounds_side` say what a
-// policy promises without naming a `Round`, so that they'd notice the wrong one.
-pub spec fn is_nearest(count: Int, number: Number, place: Int, ties: Ties) -> Bool {
-  excess = exact.excess(count, number, place)
-  unit = exact.unit_size(number, place)
-  2 * excess.abs() < unit
-    or 2 * excess.abs() == unit and match ties {
-      :away_from_zero => (excess > 0) == (number.coefficient.value() > 0)
-      :to_even => count % 2 == 0
-    }
-}
-
-// Whether `count` units of `place` are what the policy makes of one side of an uncertainty.
-pub spec fn rounds_side(policy: Policy, count: Int, side: Number, place: Int) -> Bool {
-  if policy.rounds_uncertainty_up {
-    0 <= exact.excess(count, side, place) < exact.unit_size(side, place)
-  } else {
-    is_nearest(count, side, place, policy.ties)
-  }
-}
-
-// Whether a side that ended at `place` would have more digits than the policy keeps.
-pub spec fn is_too_fine(policy: Policy, side: Number, place: Int) -> Bool {
-  unit = exact.unit_size(side, place)
-  match policy.digits {
-    // It would round to 10^count units, or more.
-    :significant(count) => {
-      gap = exact.excess(big.power(10, count), side, place)
-      if policy.rounds_uncertainty_up { gap < unit } else { 2 * gap <= unit }
-    }
-    // It's 35.5 units, or more.
-    :pdg => 2 * exact.excess(36, side, place) <= unit
-  }
-}
-
-pub proof fn finer_is_too_fine(policy: Policy, side: Number, fine: Int, coarse: Int) {
-  about is_too_fine(policy, side, fine), is_too_fine(policy, side, coarse)
-
-  require side.coefficient.value() >= 0, fine <= coarse
-  decreases coarse - fine
-
-  claim if is_too_fine(policy, side, coarse) { is_too_fine(policy, side, fine) }
-
-  if fine < coarse { finer_is_too_fine(policy, side, fine, coarse - 1) }
-}
-
-// Whether `kept` units of `place` have the count of digits that was asked for. They may have fewer
-// only if the limit allows no more decimals.
-pub spec fn keeps_digits(policy: Policy, kept: Int, place: Int) -> Bool {
-  :significant(count) = policy.digits else return true
-  exact.has_digits(kept, count)
-    or (is_past_limit(policy, place - 1) and kept < big.power(10, count))
 }
 
 // Returns the place at which an uncertainty ends, or none for zero, which has no significant
@@ -241,53 +186,6 @@ internal fn Policy.count_of_total(self, total: Total, place: Place) -> big.Integ
   total.count_at(place, @uncertainty_mode())
 }
 
-// Whether `count` units of `place` are what the policy makes of the exact root of `sum`.
-pub spec fn rounds_total(policy: Policy, count: Int, sum: Int, place: Int) -> Bool {
-  if policy.rounds_uncertainty_up {
-    return compare(sum, 2 * (count - 1), place) > 0 and compare(sum, 2 * count, place) <= 0
-  }
-
-  // These compare the root with the ties on either side of `count`.
-  lower = compare(sum, 2 * count - 1, place)
-  upper = compare(sum, 2 * count + 1, place)
-  match policy.ties {
-    :away_from_zero => lower >= 0 and upper < 0
-    :to_even => if count % 2 == 0 { lower >= 0 and upper <= 0 } else { lower > 0 and upper < 0 }
-  }
-}
-
-// The same as `is_too_fine`, for the root of `sum`.
-pub spec fn is_too_fine_for_total(policy: Policy, sum: Int, place: Int) -> Bool {
-  order = compare(sum, limit_in_halves(policy), place)
-  if policy.rounds_uncertainty_up and policy.digits is :significant(_) {
-    order > 0
-  } else {
-    order >= 0
-  }
-}
-
-// Where an uncertainty begins to have too many digits, in half units.
-spec fn limit_in_halves(policy: Policy) -> Int {
-  match policy.digits {
-    :significant(count) => 2 * big.power(10, count)
-      - if policy.rounds_uncertainty_up { 2 } else { 1 }
-    :pdg => 71
-  }
-}
-
-proof fn too_fine_is_too_many(policy: Policy, kept: Int, sum: Int, place: Int) {
-  require rounds_total(policy, kept, sum, place), sum >= 0
-  claim kept >= 0
-  claim if policy.digits is :significant(count) {
-    is_too_fine_for_total(policy, sum, place) == (kept >= big.power(10, count))
-  }
-
-  limit = limit_in_halves(policy)
-  root.passes_the_smaller(sum, limit, 2 * kept - 2, place)
-  root.passes_the_smaller(sum, limit, 2 * kept - 1, place)
-  root.passes_the_smaller(sum, 2 * kept, limit, place)
-}
-
 // Returns `place`, or if a side that isn't zero would round to zero there, the first finer place
 // where it doesn't.
 internal fn Policy.place_that_keeps(self, side: Number, place: Place) -> Place {
@@ -301,85 +199,4 @@ internal fn Policy.place_that_keeps(self, side: Number, place: Place) -> Place {
   leading = side.leading_place()
   prove not vanishes(self, side, leading) and vanishes(self, side, place)
   if @count_of(side, leading + 1).is_zero() { leading } else { leading + 1 }
-}
-
-// Whether a side that isn't zero would round to zero at `place`.
-pub spec fn vanishes(policy: Policy, side: Number, place: Int) -> Bool {
-  side.coefficient.value() > 0 and rounds_side(policy, 0, side, place)
-}
-
-pub proof fn vanishes_at_a_coarser_place(policy: Policy, side: Number, fine: Int, coarse: Int) {
-  about vanishes(policy, side, fine), vanishes(policy, side, coarse)
-
-  require fine <= coarse
-
-  claim if vanishes(policy, side, fine) { vanishes(policy, side, coarse) }
-
-  exact.power_grows(fine - side.exponent, coarse - side.exponent)
-}
-
-// The same as `vanishes`, for the root of `sum`.
-pub spec fn total_vanishes(policy: Policy, sum: Int, place: Int) -> Bool {
-  sum > 0 and rounds_total(policy, 0, sum, place)
-}
-
-pub proof fn total_vanishes_at_a_coarser_place(policy: Policy, sum: Int, fine: Int, coarse: Int) {
-  about total_vanishes(policy, sum, fine), total_vanishes(policy, sum, coarse)
-
-  require root.finest_place <= fine <= coarse
-
-  claim if total_vanishes(policy, sum, fine) { total_vanishes(policy, sum, coarse) }
-
-  root.finer_place_is_passed(sum, 1, fine, coarse)
-}
-
-pub proof fn total_survives_at_its_own_place(policy: Policy, sum: Int, place: Int) {
-  require root.finest_place < place
-  claim if is_too_fine_for_total(policy, sum, place - 1) { not total_vanishes(policy, sum, place) }
-
-  root.compares_alike_at(sum, 1, place - 1, place)
-}
-
-// A total is no smaller than any of its sides, so it can't vanish unless they do.
-pub proof fn sides_vanish_with_their_total(policy: Policy, sides: [Number], place: Int) {
-  require root.finest_place <= place, total_vanishes(policy, root.squares(sides), place)
-  claim every side in sides {
-    side.coefficient.value() <= 0 or vanishes(policy, side, place)
-  }
-
-  prove every side in sides {
-    if side.coefficient.value() > 0 { vanishes(policy, side, place) }
-  } by {
-    root.side_is_no_larger(side, root.squares(sides), place)
-  }
-}
-
-pub proof fn finer_is_too_fine_for_total(policy: Policy, sum: Int, fine: Int, coarse: Int) {
-  about is_too_fine_for_total(policy, sum, fine), is_too_fine_for_total(policy, sum, coarse)
-
-  require root.finest_place <= fine <= coarse
-
-  claim if is_too_fine_for_total(policy, sum, coarse) { is_too_fine_for_total(policy, sum, fine) }
-
-  root.finer_place_is_passed(sum, limit_in_halves(policy), fine, coarse)
-}
-
-// A total that ends no higher than its own place has all the digits that the limit leaves it, and
-// at that place no more.
-pub proof fn total_has_its_digits(policy: Policy, kept: Int, sum: Int, place: Place) {
-  require rounds_total(policy, kept, sum, place), sum >= 0
-  require not total_vanishes(policy, sum, place)
-  require sum == 0
-    or is_too_fine_for_total(policy, sum, place - 1)
-    or is_past_limit(policy, place - 1)
-  claim kept >= 0 and (kept > 0) == (sum > 0)
-  claim if sum > 0 and policy.digits is :significant(count) {
-    (kept >= big.power(10, count - 1) or is_past_limit(policy, place - 1))
-      and (is_too_fine_for_total(policy, sum, place) or kept < big.power(10, count))
-  }
-
-  too_fine_is_too_many(policy, kept, sum, place)
-  halves = if policy.rounds_uncertainty_up { 2 * kept } else { 2 * kept + 1 }
-  root.compares_alike_at(sum, halves, place - 1, place)
-  root.passes_the_smaller(sum, 10 * halves, limit_in_halves(policy), place - 1)
 }

@@ -9,10 +9,11 @@ import ./measurement { Measurement }
 import ./number { Place }
 import ./part { Part }
 import ./plain
-import ./policy {
-  Policy, finer_is_too_fine, finer_is_too_fine_for_total, vanishes_at_a_coarser_place, is_nearest,
-  is_past_limit, is_too_fine, is_too_fine_for_total, keeps_digits, rounds_side, rounds_total,
-  sides_vanish_with_their_total, total_has_its_digits, total_vanishes, vanishes,
+import ./policy { Policy }
+import ./policy_spec {
+  finer_is_too_fine, finer_is_too_fine_for_total, is_nearest, is_past_limit, is_too_fine,
+  is_too_fine_for_total, keeps_digits, rounds_side, rounds_total, sides_vanish_with_their_total,
+  total_has_its_digits, total_vanishes, vanishes, vanishes_at_a_coarser_place,
 }
 import ./root
 import ./scale { Scale }
