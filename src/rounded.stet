@@ -5,7 +5,7 @@ part rounded_spec, limit_proof
 import big
 import markup
 import ./html
-import ./last_place_spec { a_lost_total_loses_a_side }
+import ./last_place
 import ./layout { is_quantity, medium_of }
 import ./measurement { Measurement }
 import ./number { Place }
@@ -86,13 +86,7 @@ internal spec fn Rounded.is_exact_zero(self) -> Bool {
 internal fn Rounded.new(measurement: Measurement, policy: Policy) -> Rounded {
   claim result.is_rounding_of(measurement, policy)
 
-  // One part is its own total, and needs no square root.
-  place = if measurement.later_parts.is_empty() {
-    finer_of(policy.place_for(measurement.plus), policy.place_for(measurement.minus), measurement)
-  } else {
-    place_of_parts(measurement, policy)
-  }
-
+  place = last_place.of_parts(policy, measurement)
   prove not loses_a_side(measurement.all_parts(), policy, place)
   prove every at in 0..measurement.later_parts.size {
     measurement.later_parts[at] == measurement.all_parts()[at + 1]
@@ -116,51 +110,10 @@ internal fn Rounded.of_total(measurement: Measurement, policy: Policy) -> Rounde
   claim result.is_total_of(measurement, policy)
 
   (upper, lower) = measurement.totals()
-  place = finer_of(policy.place_for_total(upper), policy.place_for_total(lower), measurement)
+  place = last_place.of_totals(policy, upper, lower, measurement)
   plus = policy.count_of_total(upper, place)
   minus = policy.count_of_total(lower, place)
   proof total_has_its_digits(policy, plus.value(), upper.sum(), place)
   proof total_has_its_digits(policy, minus.value(), lower.sum(), place)
   Rounded { place, value: measurement.value.count_at(place, policy.ties.mode), plus, minus }
-}
-
-// Returns the total's place, or the first finer one at which no part vanishes.
-fn place_of_parts(measurement: Measurement, policy: Policy) -> Place {
-  claim if measurement.is_exact() {
-    result == measurement.value.exponent
-  } else {
-    is_fine_enough_for_totals(measurement, policy, result)
-      and (suits_a_total(measurement, policy, result)
-        or loses_a_side(measurement.all_parts(), policy, result + 1))
-      and parts_obey_limit(measurement, policy, result)
-  }
-
-  claim not loses_a_side(measurement.all_parts(), policy, result)
-
-  (upper, lower) = measurement.totals()
-  total_place = finer_of(policy.place_for_total(upper), policy.place_for_total(lower), measurement)
-  parts = measurement.parts()
-  proof a_lost_total_loses_a_side(measurement, policy, total_place + 1)
-  var place = total_place
-  for at, part in parts {
-    invariant place <= total_place and not loses_a_side(parts[..at], policy, place)
-
-    // It only ever moves as far as some side needs.
-    invariant place == total_place or loses_a_side(parts, policy, place + 1)
-
-    place = policy.place_that_keeps(part.plus, place)
-    place = policy.place_that_keeps(part.minus, place)
-  }
-
-  place
-}
-
-// The side that needs the finer place decides, so that neither is rounded away. An exact value
-// keeps the digits that it was given with.
-fn finer_of(upper: Place?, lower: Place?, measurement: Measurement) -> Place {
-  match (upper, lower) {
-    (some(plus), some(minus)) => min(plus, minus)
-    (some(place), none) | (none, some(place)) => place
-    (none, none) => measurement.value.exponent
-  }
 }

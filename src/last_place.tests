@@ -1,5 +1,5 @@
 fn place_of_total(sides: [Str], policy: Policy = Policy {}) -> Place? {
-  policy.place_for_total(Total(sides.map(side => Number.parse(side))))
+  of_total(policy, Total(sides.map(side => Number.parse(side))))
 }
 
 test "a total that carries moves up a place" {
@@ -9,7 +9,7 @@ test "a total that carries moves up a place" {
 }
 
 test "a total may start several places above its sides" {
-  expect Policy {}.place_for_total(Total(List.filled(20_000, Number(9)))) == 2
+  expect of_total(Policy {}, Total(List.filled(20_000, Number(9)))) == 2
 }
 
 test "the Particle Data Group's rule changes where the exact total is 355" {
@@ -23,6 +23,6 @@ test "a total of zero sets no place" { expect place_of_total(["0", "0.00"]) is n
 test "a total ends where the same single uncertainty does" (policy: Policy, exponent: i32) {
   for fifth in [1, 7, 19, 20, 70, 71, 189, 190, 198, 199, 200, 1999] {
     total = Total([Number(3 * fifth, exponent), Number(4 * fifth, exponent)])
-    expect policy.place_for_total(total) == policy.place_for(Number(5 * fifth, exponent))
+    expect of_total(policy, total) == of_side(policy, Number(5 * fifth, exponent))
   }
 }
