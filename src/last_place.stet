@@ -148,8 +148,7 @@ fn place_that_keeps(policy: Policy, side: Number, place: Place) -> Place {
   if policy.count_of(side, leading + 1).is_zero() { leading } else { leading + 1 }
 }
 
-// The same as `of_side`, for a total. Its first digit isn't known in advance, so this starts at
-// the finest place that it could need, and moves up.
+// The same as `of_side`, for a total.
 fn of_total(policy: Policy, total: Total) -> Place? {
   claim (result is none) == (total.sum() == 0)
   claim if result is some(place) {
@@ -164,6 +163,21 @@ fn of_total(policy: Policy, total: Total) -> Place? {
   }
 
   leading = try total.leading_place_of_sides()
+  place = place_of_total_digits(policy, total, leading)
+  proof total_survives_at_its_own_place(policy, total.sum(), place)
+  limit = limit_above(policy, place) else return place
+  kept = place_that_keeps_total(policy, total, leading, limit)
+  proof total_survives_at_its_own_place(policy, total.sum(), kept + 1)
+  kept
+}
+
+// Returns the finest place at which a total doesn't have too many digits. Its own first digit isn't
+// known in advance, so this starts as if that were its largest side's, at `leading`, and moves up.
+fn place_of_total_digits(policy: Policy, total: Total, leading: Int) -> Place {
+  proved require -(1 << 57) <= leading <= 1 << 57, root.compare(total.sum(), 2, leading) >= 0
+  claim not is_too_fine_for_total(policy, total.sum(), result)
+  claim is_too_fine_for_total(policy, total.sum(), result - 1)
+
   most_digits = if policy.digits is :significant(count) { count } else { 2 }
   var place: Place = leading - most_digits + 1
   proof root.compares_alike_at(total.sum(), 2, place - 1, leading)
@@ -180,22 +194,6 @@ fn of_total(policy: Policy, total: Total) -> Place? {
     place = Place.of(place + 1) else panic("no number has 2^56 digits")
   }
 
-  proof total_survives_at_its_own_place(policy, total.sum(), place)
-  limit = limit_above(policy, place) else return place
-  if not policy.count_of_total(total, limit).is_zero() { return limit }
-
-  // The total may be billions of places under the limit, so this moves up from its largest side.
-  proof root.passes_the_smaller(total.sum(), 1, 2, leading)
-  prove not total_vanishes(policy, total.sum(), leading)
-  prove total_vanishes(policy, total.sum(), limit)
-  place = leading
-  while not policy.count_of_total(total, place + 1).is_zero() {
-    invariant place < limit and not total_vanishes(policy, total.sum(), place)
-
-    place += 1
-  }
-
-  proof total_survives_at_its_own_place(policy, total.sum(), place + 1)
   place
 }
 
@@ -213,6 +211,32 @@ fn has_too_many_digits(policy: Policy, total: Total, place: Place) -> Bool {
     // This is 35.5 units.
     :pdg => total.quarters_at(place).compare(big.Integer.from_int(142)) >= 0
   }
+}
+
+// Returns `limit`, or if the total would round to zero there, the first finer place where it
+// doesn't. That may be billions of places away, so this moves up from its largest side's `leading`.
+fn place_that_keeps_total(policy: Policy, total: Total, leading: Place, limit: Place) -> Place {
+  proved require total.sum() > 0, root.compare(total.sum(), 2, leading) >= 0
+  claim result <= limit and not total_vanishes(policy, total.sum(), result)
+  claim result == limit or total_vanishes(policy, total.sum(), result + 1)
+
+  if not policy.count_of_total(total, limit).is_zero() { return limit }
+
+  proof root.passes_the_smaller(total.sum(), 1, 2, leading)
+  prove not total_vanishes(policy, total.sum(), leading)
+  prove total_vanishes(policy, total.sum(), limit)
+  prove leading < limit by {
+    root.finer_place_is_passed(total.sum(), 1, limit, max(limit, leading))
+  }
+
+  var place = leading
+  while not policy.count_of_total(total, place + 1).is_zero() {
+    invariant place < limit and not total_vanishes(policy, total.sum(), place)
+
+    place += 1
+  }
+
+  place
 }
 
 // Returns the place of the last decimal that's allowed, if `place` is finer than that.
