@@ -8,14 +8,13 @@
 import big
 import ./exact
 import ./last_place_spec {
-  a_lost_total_loses_a_side, is_fine_enough_for_totals, loses_a_side, parts_obey_limit,
-  suits_a_total,
+  a_lost_total_loses_a_side, follows_total_unless_a_part_vanishes, loses_a_side,
 }
 import ./measurement { Measurement }
 import ./number { Number, Place }
 import ./policy { DigitCount, Policy }
 import ./policy_spec {
-  is_past_limit, is_too_fine, is_too_fine_for_total, keeps_digits, limit_in_halves,
+  is_past_limit, is_too_fine, is_too_fine_for_total, keeps_digits, threshold_in_halves,
   too_fine_is_too_many, total_survives_at_its_own_place, total_vanishes, vanishes,
 }
 import ./root
@@ -39,10 +38,7 @@ fn of_several_parts(policy: Policy, measurement: Measurement) -> Place {
   claim if measurement.is_exact() {
     result == measurement.value.exponent
   } else {
-    is_fine_enough_for_totals(measurement, policy, result)
-      and (suits_a_total(measurement, policy, result)
-        or loses_a_side(measurement.all_parts(), policy, result + 1))
-      and parts_obey_limit(measurement, policy, result)
+    follows_total_unless_a_part_vanishes(measurement, policy, result)
   }
 
   claim not loses_a_side(measurement.all_parts(), policy, result)
@@ -183,7 +179,7 @@ fn place_of_total_digits(policy: Policy, total: Total, leading: Int) -> Place {
   proof root.compares_alike_at(total.sum(), 2, place - 1, leading)
   proof root.passes_the_smaller(
     total.sum(),
-    limit_in_halves(policy),
+    threshold_in_halves(policy),
     2 * big.power(10, most_digits),
     place - 1,
   )

@@ -4,12 +4,38 @@ import ./measurement { Measurement }
 import ./part { Part }
 import ./policy { Policy }
 import ./policy_spec {
-  is_past_limit, is_too_fine_for_total, sides_vanish_with_their_total, total_vanishes, vanishes,
+  is_past_limit, is_too_fine, is_too_fine_for_total, sides_vanish_with_their_total, total_vanishes,
+  vanishes,
 }
 import ./root
 
+// Whether `place` is the finest that the policy allows for either side that isn't zero.
+pub spec fn is_finest_allowed_for_one_part(
+  measurement: Measurement,
+  policy: Policy,
+  place: Int,
+) -> Bool {
+  sides = [measurement.plus, measurement.minus].filter(side => side.coefficient.value() > 0)
+  (is_past_limit(policy, place - 1) or every side in sides { is_too_fine(policy, side, place - 1) })
+    and (any side in sides { not is_too_fine(policy, side, place) })
+    and parts_obey_limit(measurement, policy, place)
+}
+
+// Whether `place` is where the total ends, or is finer only because a part would vanish a place
+// higher.
+pub spec fn follows_total_unless_a_part_vanishes(
+  measurement: Measurement,
+  policy: Policy,
+  place: Int,
+) -> Bool {
+  no_total_could_keep_more_digits(measurement, policy, place)
+    and (some_total_fits_its_digits(measurement, policy, place)
+      or loses_a_side(measurement.all_parts(), policy, place + 1))
+    and parts_obey_limit(measurement, policy, place)
+}
+
 // Whether neither side of the total could keep another digit.
-pub spec fn is_fine_enough_for_totals(
+pub spec fn no_total_could_keep_more_digits(
   measurement: Measurement,
   policy: Policy,
   place: Int,
@@ -21,14 +47,18 @@ pub spec fn is_fine_enough_for_totals(
 }
 
 // Whether a side of the total that isn't zero has no more digits than the policy keeps.
-pub spec fn suits_a_total(measurement: Measurement, policy: Policy, place: Int) -> Bool {
+pub spec fn some_total_fits_its_digits(
+  measurement: Measurement,
+  policy: Policy,
+  place: Int,
+) -> Bool {
   (upper, lower) = (measurement.upper_squares(), measurement.lower_squares())
   (upper > 0 and not is_too_fine_for_total(policy, upper, place))
     or (lower > 0 and not is_too_fine_for_total(policy, lower, place))
 }
 
 // Whether `place` is within the limit, or else a side of a part would vanish a place higher.
-pub spec fn parts_obey_limit(measurement: Measurement, policy: Policy, place: Int) -> Bool {
+spec fn parts_obey_limit(measurement: Measurement, policy: Policy, place: Int) -> Bool {
   not is_past_limit(policy, place) or loses_a_side(measurement.all_parts(), policy, place + 1)
 }
 

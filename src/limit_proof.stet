@@ -3,7 +3,8 @@
 part of rounded
 
 import ./policy_spec {
-  finer_is_too_fine, finer_is_too_fine_for_total, vanishes, vanishes_at_a_coarser_place,
+  finer_is_too_fine, finer_is_too_fine_for_total, is_past_limit, vanishes,
+  vanishes_at_a_coarser_place,
 }
 
 // A limit never adds a decimal, and doesn't move a measurement that was already within it. This
@@ -75,8 +76,8 @@ proof fn only_a_limit_ends_totals_higher(
 ) {
   require differ_only_in_limit(a, b)
   claim if fine < coarse
-      and is_fine_enough_for_totals(measurement, a, coarse)
-      and suits_a_total(measurement, b, fine) {
+      and no_total_could_keep_more_digits(measurement, a, coarse)
+      and some_total_fits_its_digits(measurement, b, fine) {
     is_past_limit(a, coarse - 1)
   }
 

@@ -20,7 +20,7 @@ pub proof fn finer_is_too_fine_for_total(policy: Policy, sum: Int, fine: Int, co
 
   claim if is_too_fine_for_total(policy, sum, coarse) { is_too_fine_for_total(policy, sum, fine) }
 
-  root.finer_place_is_passed(sum, limit_in_halves(policy), fine, coarse)
+  root.finer_place_is_passed(sum, threshold_in_halves(policy), fine, coarse)
 }
 
 pub proof fn too_fine_is_too_many(policy: Policy, kept: Int, sum: Int, place: Int) {
@@ -30,10 +30,10 @@ pub proof fn too_fine_is_too_many(policy: Policy, kept: Int, sum: Int, place: In
     is_too_fine_for_total(policy, sum, place) == (kept >= big.power(10, count))
   }
 
-  limit = limit_in_halves(policy)
-  root.passes_the_smaller(sum, limit, 2 * kept - 2, place)
-  root.passes_the_smaller(sum, limit, 2 * kept - 1, place)
-  root.passes_the_smaller(sum, 2 * kept, limit, place)
+  threshold = threshold_in_halves(policy)
+  root.passes_the_smaller(sum, threshold, 2 * kept - 2, place)
+  root.passes_the_smaller(sum, threshold, 2 * kept - 1, place)
+  root.passes_the_smaller(sum, 2 * kept, threshold, place)
 }
 
 // A total that ends no higher than its own place has all the digits that the limit leaves it, and
@@ -53,7 +53,7 @@ pub proof fn total_has_its_digits(policy: Policy, kept: Int, sum: Int, place: Pl
   too_fine_is_too_many(policy, kept, sum, place)
   halves = if policy.rounds_uncertainty_up { 2 * kept } else { 2 * kept + 1 }
   root.compares_alike_at(sum, halves, place - 1, place)
-  root.passes_the_smaller(sum, 10 * halves, limit_in_halves(policy), place - 1)
+  root.passes_the_smaller(sum, 10 * halves, threshold_in_halves(policy), place - 1)
 }
 
 pub proof fn vanishes_at_a_coarser_place(policy: Policy, side: Number, fine: Int, coarse: Int) {

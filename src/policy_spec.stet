@@ -79,7 +79,7 @@ pub spec fn rounds_total(policy: Policy, count: Int, sum: Int, place: Int) -> Bo
 
 // The same as `is_too_fine`, for the root of `sum`.
 pub spec fn is_too_fine_for_total(policy: Policy, sum: Int, place: Int) -> Bool {
-  order = compare(sum, limit_in_halves(policy), place)
+  order = compare(sum, threshold_in_halves(policy), place)
   if policy.rounds_uncertainty_up and policy.digits is :significant(_) {
     order > 0
   } else {
@@ -93,7 +93,7 @@ pub spec fn total_vanishes(policy: Policy, sum: Int, place: Int) -> Bool {
 }
 
 // Where an uncertainty begins to have too many digits, in half units.
-pub spec fn limit_in_halves(policy: Policy) -> Int {
+pub spec fn threshold_in_halves(policy: Policy) -> Int {
   match policy.digits {
     :significant(count) => 2 * big.power(10, count)
       - if policy.rounds_uncertainty_up { 2 } else { 1 }

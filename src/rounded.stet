@@ -6,6 +6,7 @@ import big
 import markup
 import ./html
 import ./last_place
+import ./last_place_spec { loses_a_side }
 import ./layout { is_quantity, medium_of }
 import ./measurement { Measurement }
 import ./number { Place }

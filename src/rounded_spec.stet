@@ -3,12 +3,11 @@
 part of rounded
 
 import ./last_place_spec {
-  is_fine_enough_for_totals, loses_a_side, parts_obey_limit, suits_a_total, totals_obey_limit,
+  follows_total_unless_a_part_vanishes, is_finest_allowed_for_one_part,
+  no_total_could_keep_more_digits, some_total_fits_its_digits, totals_obey_limit,
 }
 import ./part { Part }
-import ./policy_spec {
-  is_nearest, is_past_limit, is_too_fine, keeps_digits, rounds_side, rounds_total,
-}
+import ./policy_spec { is_nearest, keeps_digits, rounds_side, rounds_total }
 
 // All that rounding promises, when the parts are written.
 internal spec fn Rounded.is_rounding_of(self, measurement: Measurement, policy: Policy) -> Bool {
@@ -17,10 +16,13 @@ internal spec fn Rounded.is_rounding_of(self, measurement: Measurement, policy: 
   is_nearest(@value.value(), measurement.value, @place, policy.ties)
     and parts.size == given.size
     and (every at, part in parts { part.is_rounding_of(given[at], policy, @place) })
-    and if given.size == 1 {
-      @has_digits_of(policy) and @ends_where_it_should(measurement, policy)
+    and (given.size > 1 or @smaller_side_keeps_digits(policy))
+    and if measurement.is_exact() {
+      @ends_as_given(measurement)
+    } else if given.size == 1 {
+      is_finest_allowed_for_one_part(measurement, policy, @place)
     } else {
-      @ends_where_parts_should(measurement, policy)
+      follows_total_unless_a_part_vanishes(measurement, policy, @place)
     }
 }
 
@@ -44,46 +46,24 @@ internal spec fn Rounded.is_total_of(self, measurement: Measurement, policy: Pol
     and rounds_total(policy, @minus.value(), measurement.lower_squares(), @place)
     and (@plus.value() > 0) == (any part in given { part.plus.coefficient.value() > 0 })
     and (@minus.value() > 0) == (any part in given { part.minus.coefficient.value() > 0 })
-    and @has_digits_of(policy)
+    and @smaller_side_keeps_digits(policy)
     and if measurement.is_exact() {
       @ends_as_given(measurement)
     } else {
-      is_fine_enough_for_totals(measurement, policy, @place)
-        and suits_a_total(measurement, policy, @place)
+      no_total_could_keep_more_digits(measurement, policy, @place)
+        and some_total_fits_its_digits(measurement, policy, @place)
         and totals_obey_limit(measurement, policy, @place)
     }
 }
 
 // The smaller side that isn't zero has exactly the digits that were asked for, or fewer at the
 // limit.
-spec fn Rounded.has_digits_of(self, policy: Policy) -> Bool {
+spec fn Rounded.smaller_side_keeps_digits(self, policy: Policy) -> Bool {
   smaller = smaller_nonzero(@plus.value(), @minus.value())
   smaller == 0 or keeps_digits(policy, smaller, @place)
 }
 
-// An exact value ends where it was given, with the same digits. Any other ends at the finest place
-// that the policy allows for either side that isn't zero.
-spec fn Rounded.ends_where_it_should(self, measurement: Measurement, policy: Policy) -> Bool {
-  sides = [measurement.plus, measurement.minus].filter(side => side.coefficient.value() > 0)
-  if sides.size == 0 {
-    @ends_as_given(measurement)
-  } else {
-    (is_past_limit(policy, @place - 1)
-        or every side in sides { is_too_fine(policy, side, @place - 1) })
-      and (any side in sides { not is_too_fine(policy, side, @place) })
-      and parts_obey_limit(measurement, policy, @place)
-  }
-}
-
-// Several parts end where their total does, or finer only if one would vanish a place higher.
-spec fn Rounded.ends_where_parts_should(self, measurement: Measurement, policy: Policy) -> Bool {
-  if measurement.is_exact() { return @ends_as_given(measurement) }
-  is_fine_enough_for_totals(measurement, policy, @place)
-    and (suits_a_total(measurement, policy, @place)
-      or loses_a_side(measurement.all_parts(), policy, @place + 1))
-    and parts_obey_limit(measurement, policy, @place)
-}
-
+// An exact value ends where it was given, with the same digits.
 spec fn Rounded.ends_as_given(self, measurement: Measurement) -> Bool {
   @place == measurement.value.exponent and @value.value() == measurement.value.coefficient.value()
 }
