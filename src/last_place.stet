@@ -14,11 +14,14 @@ import ./measurement { Measurement }
 import ./number { Number, Place }
 import ./policy { DigitCount, Policy }
 import ./policy_spec {
-  is_past_limit, is_too_fine, is_too_fine_for_total, keeps_digits, threshold_in_halves,
+  is_past_limit, is_too_fine, is_too_fine_for_total, keeps_digits, pdg_tenths, threshold_in_halves,
   too_fine_is_too_many, total_survives_at_its_own_place, total_vanishes, vanishes,
 }
 import ./root
 import ./total { Total }
+
+// The Particle Data Group keeps two digits if the first three are below this, and otherwise one.
+const pdg_threshold = 355
 
 // Returns where a measurement ends when each of its parts is written.
 pub fn of_parts(policy: Policy, measurement: Measurement) -> Place {
@@ -122,11 +125,12 @@ fn place_of_digit(uncertainty: Number, count: DigitCount, mode: Round) -> Place 
 fn pdg_place(uncertainty: Number) -> Place {
   proved require uncertainty.coefficient.value() > 0
   claim every mode: Round { exact.units(uncertainty, result, mode) >= 1 }
-  claim 355 <= exact.units(uncertainty, result - 2, :down) < 3550
+  claim pdg_tenths <= exact.units(uncertainty, result - 2, :down) < 10 * pdg_tenths
 
   leading = uncertainty.leading_place()
   first_three = uncertainty.count_at(leading - 2, :down)
-  if first_three.compare(big.Integer.from_int(355)) < 0 { leading - 1 } else { leading }
+  keeps_two = first_three.compare(big.Integer.from_int(pdg_threshold)) < 0
+  if keeps_two { leading - 1 } else { leading }
 }
 
 // Returns `place`, or if a side that isn't zero would round to zero there, the first finer place
@@ -204,8 +208,8 @@ fn has_too_many_digits(policy: Policy, total: Total, place: Place) -> Bool {
       proof exact.power_grows(exact.digit_count(kept.value().abs()), count)
       number.digit_count(kept) > count
     }
-    // This is 35.5 units.
-    :pdg => total.quarters_at(place).compare(big.Integer.from_int(142)) >= 0
+    // The threshold's third digit counts tenths of a unit, which are turned into quarters here.
+    :pdg => total.quarters_at(place).compare(big.Integer.from_int(4 * pdg_threshold / 10)) >= 0
   }
 }
 

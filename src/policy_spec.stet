@@ -9,6 +9,10 @@ import ./number { Number, Place }
 import ./policy { Policy, Ties }
 import ./root { compare }
 
+// The Particle Data Group drops a digit from an uncertainty of 35.5 units or more, which is this
+// many tenths. The code has its own constant, so that a slip in either one fails a proof.
+pub const pdg_tenths = 355
+
 // Whether a number that ended at `place` would have more decimals than the policy allows.
 pub spec fn is_past_limit(policy: Policy, place: Int) -> Bool {
   policy.max_decimals is some(most) and -place > most
@@ -44,8 +48,10 @@ pub spec fn is_too_fine(policy: Policy, side: Number, place: Int) -> Bool {
       gap = exact.excess(big.power(10, count), side, place)
       if policy.rounds_uncertainty_up { gap < unit } else { 2 * gap <= unit }
     }
-    // It's 35.5 units, or more.
-    :pdg => 2 * exact.excess(36, side, place) <= unit
+    :pdg => {
+      size = -exact.excess(0, side, place)
+      10 * size >= pdg_tenths * unit
+    }
   }
 }
 
@@ -95,8 +101,10 @@ pub spec fn total_vanishes(policy: Policy, sum: Int, place: Int) -> Bool {
 // Where an uncertainty begins to have too many digits, in half units.
 pub spec fn threshold_in_halves(policy: Policy) -> Int {
   match policy.digits {
+    // It rounds to 10^count from half a unit below that, or from a whole one if it's rounded up.
     :significant(count) => 2 * big.power(10, count)
       - if policy.rounds_uncertainty_up { 2 } else { 1 }
-    :pdg => 71
+    // Five tenths make a half.
+    :pdg => pdg_tenths / 5
   }
 }
