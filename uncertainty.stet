@@ -5,7 +5,6 @@ pub module
 import ./src/column
 import ./src/measurement
 import ./src/number
-import ./src/part
 import ./src/policy
 import ./src/rounded
 import ./src/style
@@ -17,8 +16,8 @@ pub type Place = number.Place
 pub type MaxDigits = number.MaxDigits
 pub type Problem = number.Problem
 
-pub type Part = part.Part
-pub type PartsProblem = part.PartsProblem
+pub type Part = measurement.Part
+pub type PartsProblem = measurement.PartsProblem
 pub type Measurement = measurement.Measurement
 pub type Rounded = rounded.Rounded
 pub type RoundedPart = rounded.RoundedPart

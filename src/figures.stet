@@ -4,6 +4,7 @@
 import big
 import ./exact
 import ./number { Power }
+import ./part_view { PartView }
 import ./rounded { Rounded, RoundedPart }
 import ./style { Notation }
 
@@ -30,25 +31,18 @@ pub fn Figures.new(rounded: Rounded, exponent: Power, notation: Notation) -> Fig
     :parenthesized => max(place, 0)
   }
 
-  var margins: List<Margin> = [Margin(rounded.plus, rounded.minus, rounded.label, margin_place)]
-  for at, part in rounded.later_parts {
-    invariant margins.size == at + 1
-    invariant every i, margin in margins { margin.writes(rounded.all_parts()[i], margin_place) }
-
-    margins.push(Margin(part.plus, part.minus, part.label, margin_place))
-  }
-
   Figures {
     is_negative: rounded.value.negative,
     value: digits(rounded.value.magnitude, place),
-    margins,
+    margins: List.filled_by(rounded.part_count(), at => Margin(rounded.part(at), margin_place)),
   }
 }
 
-fn Margin.new(plus: big.Integer, minus: big.Integer, label: Str, place: Int) -> Margin {
+fn Margin.new(part: PartView<big.Integer>, place: Int) -> Margin {
   proved require place > -(1 << 61)
-  claim result.writes(RoundedPart { plus, minus, label }, place)
+  claim result.writes(RoundedPart { plus: part.plus, minus: part.minus, label: part.label }, place)
 
+  PartView { plus, minus, label } = part
   above = digits(plus.magnitude, place)
   if plus == minus { return Margin { sides: :symmetric(above), label } }
   Margin { sides: :lopsided(above, digits(minus.magnitude, place)), label }

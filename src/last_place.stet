@@ -25,7 +25,7 @@ const pdg_threshold = 355
 
 // Returns where a measurement ends when each of its parts is written.
 pub fn of_parts(policy: Policy, measurement: Measurement) -> Place {
-  if not measurement.later_parts.is_empty() { return of_several_parts(policy, measurement) }
+  if measurement.part_count() > 1 { return of_several_parts(policy, measurement) }
 
   // One part is its own total, and needs no square root.
   finer_of(of_side(policy, measurement.plus), of_side(policy, measurement.minus), measurement)

@@ -1,7 +1,6 @@
 // Where a whole measurement has to end, for the other modules' claims. None of this runs.
 
-import ./measurement { Measurement }
-import ./part { Part }
+import ./measurement { Measurement, Part }
 import ./policy { Policy }
 import ./policy_spec {
   is_past_limit, is_too_fine, is_too_fine_for_total, sides_vanish_with_their_total, total_vanishes,

@@ -1,8 +1,10 @@
 // A value with its uncertainty, as the caller gave them.
 
+part measurement_part
+
 import unicode
 import ./number { EitherFloat, Number, Problem }
-import ./part { Part, PartsProblem }
+import ./part_view { PartView }
 import ./policy { Policy }
 import ./root
 import ./rounded { Rounded }
@@ -14,8 +16,9 @@ pub type Measurement {
   pub readonly value: Number,
   pub readonly plus: Number,
   pub readonly minus: Number,
-  internal readonly label: Text = "",
-  internal readonly later_parts: List<Part> = [],
+  // The first part is kept apart from the rest, for the reason in part_view.stet.
+  label: Text = "",
+  later_parts: List<Part> = [],
 }
   claim not @plus.coefficient.negative and not @minus.coefficient.negative
   claim unicode.trim(@label) == @label
@@ -48,9 +51,7 @@ pub fn Measurement.lopsided(value: Number, plus: Number, minus: Number) -> Measu
       and result.later_parts.size == 0
   }
 
-  // In some fields a negative side means that both shifts point the same way, so dropping its sign
-  // could report the wrong interval.
-  if plus.coefficient.negative or minus.coefficient.negative { fail :negative_uncertainty }
+  check_sides(plus, minus)
   Measurement { value, plus, minus }
 }
 
@@ -99,7 +100,27 @@ pub fn Measurement.of_parts(value: Number, parts: [Part]) -> Measurement fails P
 pub fn Measurement.parts(self) -> List<Part> {
   claim result == @all_parts()
 
-  [Part.of_checked(@plus, @minus, @label)] + @later_parts
+  [Part { plus: @plus, minus: @minus, label: @label }] + @later_parts
+}
+
+internal fn Measurement.part_count(self) -> Size {
+  claim result == @all_parts().size
+
+  1 + @later_parts.size
+}
+
+// Returns `parts()[at]`, without copying anything.
+internal inline fn Measurement.part(self, at: Int) -> PartView<Number> {
+  proved require 0 <= at < @part_count()
+  spec part = @all_parts()[at]
+  claim result.plus == part.plus and result.minus == part.minus and result.label == part.label
+
+  if at == 0 {
+    return PartView { plus: @plus, minus: @minus, label: @label }
+  }
+
+  later = @later_parts[at - 1]
+  PartView { plus: later.plus, minus: later.minus, label: later.label }
 }
 
 // Returns the totals of the upper sides and of the lower sides.
@@ -133,7 +154,7 @@ pub fn Measurement.round_total(self, policy: Policy = Policy {}) -> Rounded {
 
 // The same as `parts`, for claims.
 pub spec fn Measurement.all_parts(self) -> [Part] {
-  [Part.of_checked(@plus, @minus, @label)] + @later_parts
+  [Part { plus: @plus, minus: @minus, label: @label }] + @later_parts
 }
 
 internal spec fn Measurement.is_exact(self) -> Bool {

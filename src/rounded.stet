@@ -10,6 +10,7 @@ import ./last_place_spec { loses_a_side }
 import ./layout { is_quantity, medium_of }
 import ./measurement { Measurement }
 import ./number { Place }
+import ./part_view { PartView }
 import ./plain
 import ./policy { Policy }
 import ./policy_spec { total_has_its_digits }
@@ -24,8 +25,9 @@ pub type Rounded {
   pub readonly value: big.Integer,
   pub readonly plus: big.Integer,
   pub readonly minus: big.Integer,
-  internal readonly label: Text = "",
-  internal readonly later_parts: List<RoundedPart> = [],
+  // The first part is kept apart from the rest, for the reason in part_view.stet.
+  label: Text = "",
+  later_parts: List<RoundedPart> = [],
 }
 
 pub data RoundedPart { plus: big.Integer, minus: big.Integer, label: Text }
@@ -67,14 +69,32 @@ pub spec fn Rounded.all_parts(self) -> [RoundedPart] {
   [RoundedPart { plus: @plus, minus: @minus, label: @label }] + @later_parts
 }
 
+internal fn Rounded.part_count(self) -> Size {
+  claim result == @all_parts().size
+
+  1 + @later_parts.size
+}
+
+// Returns `parts()[at]`, without copying anything.
+internal inline fn Rounded.part(self, at: Int) -> PartView<big.Integer> {
+  proved require 0 <= at < @part_count()
+  spec part = @all_parts()[at]
+  claim result.plus == part.plus and result.minus == part.minus and result.label == part.label
+
+  if at == 0 {
+    return PartView { plus: @plus, minus: @minus, label: @label }
+  }
+
+  later = @later_parts[at - 1]
+  PartView { plus: later.plus, minus: later.minus, label: later.label }
+}
+
 // Whether the value and every side are zero.
 internal fn Rounded.is_zero(self) -> Bool {
   claim result == @is_exact_zero()
 
   @value.is_zero()
-    and @plus.is_zero()
-    and @minus.is_zero()
-    and @later_parts.all(part => part.plus.is_zero() and part.minus.is_zero())
+    and @part_count().all_below(at => @part(at).plus.is_zero() and @part(at).minus.is_zero())
 }
 
 // The same, for claims.
@@ -89,22 +109,15 @@ internal fn Rounded.new(measurement: Measurement, policy: Policy) -> Rounded {
 
   place = last_place.of_parts(policy, measurement)
   prove not loses_a_side(measurement.all_parts(), policy, place)
-  prove every at in 0..measurement.later_parts.size {
-    measurement.later_parts[at] == measurement.all_parts()[at + 1]
-  }
-
-  Rounded {
-    place,
-    value: measurement.value.count_at(place, policy.ties.mode),
-    plus: policy.count_of(measurement.plus, place),
-    minus: policy.count_of(measurement.minus, place),
-    label: measurement.label,
-    later_parts: measurement.later_parts.map(part => RoundedPart {
+  value = measurement.value.count_at(place, policy.ties.mode)
+  Rounded.of_parts(place, value, measurement.part_count(), at => {
+    part = measurement.part(at)
+    RoundedPart {
       plus: policy.count_of(part.plus, place),
       minus: policy.count_of(part.minus, place),
       label: part.label,
-    }),
-  }
+    }
+  })
 }
 
 internal fn Rounded.of_total(measurement: Measurement, policy: Policy) -> Rounded {
@@ -116,5 +129,20 @@ internal fn Rounded.of_total(measurement: Measurement, policy: Policy) -> Rounde
   minus = policy.count_of_total(lower, place)
   proof total_has_its_digits(policy, plus.value(), upper.sum(), place)
   proof total_has_its_digits(policy, minus.value(), lower.sum(), place)
-  Rounded { place, value: measurement.value.count_at(place, policy.ties.mode), plus, minus }
+  value = measurement.value.count_at(place, policy.ties.mode)
+  Rounded { place, value, plus, minus }
+}
+
+// Returns `value` with `count` parts, each of which `part_at` makes from its position.
+inline fn Rounded.of_parts(
+  place: Place,
+  take value: big.Integer,
+  count: Size,
+  part_at: fn(Int) -> RoundedPart,
+) -> Rounded {
+  proved require count > 0
+
+  RoundedPart { plus, minus, label } = part_at(0)
+  later_parts = List.filled_by(count - 1, at => part_at(at + 1))
+  Rounded { place, value, plus, minus, label, later_parts }
 }

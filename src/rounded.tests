@@ -86,8 +86,7 @@ fn with_parts(parts: [(Int, Int, Str)]) -> Rounded {
     RoundedPart { plus: big.Integer.from_int(plus), minus: big.Integer.from_int(minus), label }
   })
 
-  RoundedPart { plus, minus, label } = all[0]
-  Rounded { place: -2, value: big.Integer.from_int(100), plus, minus, label, later_parts: all[1..] }
+  Rounded.of_parts(-2, big.Integer.from_int(100), all.size, at => all[at])
 }
 
 test "parts are written in order, each in its own form" {

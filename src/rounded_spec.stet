@@ -6,7 +6,7 @@ import ./last_place_spec {
   follows_total_unless_a_part_vanishes, is_finest_allowed_for_one_part,
   no_total_could_keep_more_digits, some_total_fits_its_digits, totals_obey_limit,
 }
-import ./part { Part }
+import ./measurement { Part }
 import ./policy_spec { is_nearest, keeps_digits, rounds_side, rounds_total }
 
 // All that rounding promises, when the parts are written.
@@ -39,8 +39,8 @@ spec fn RoundedPart.is_rounding_of(self, given: Part, policy: Policy, place: Int
 // All that rounding promises, when only the total is written.
 internal spec fn Rounded.is_total_of(self, measurement: Measurement, policy: Policy) -> Bool {
   given = measurement.all_parts()
-  @later_parts.size == 0
-    and @label == ""
+  @all_parts().size == 1
+    and @all_parts()[0].label == ""
     and is_nearest(@value.value(), measurement.value, @place, policy.ties)
     and rounds_total(policy, @plus.value(), measurement.upper_squares(), @place)
     and rounds_total(policy, @minus.value(), measurement.lower_squares(), @place)

@@ -62,12 +62,9 @@ pub fn Scale.needs_grouping(self, notation: Notation) -> Bool {
 // 999.96 may have become 1000.0.
 fn extent_of(rounded: Rounded) -> Extent? {
   if rounded.is_zero() { return none }
-  var longest = max(
-    number.digit_count(rounded.value),
-    max(number.digit_count(rounded.plus), number.digit_count(rounded.minus)),
-  )
-
-  for part in rounded.later_parts {
+  var longest = number.digit_count(rounded.value)
+  for at in 0..rounded.part_count() {
+    part = rounded.part(at)
     longest = max(longest, max(number.digit_count(part.plus), number.digit_count(part.minus)))
   }
 

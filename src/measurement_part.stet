@@ -1,7 +1,6 @@
 // One source of a measurement's uncertainty, as the caller gave it.
 
-import unicode
-import ./number { EitherFloat, Number, Problem }
+part of measurement
 
 // Why a list of parts was refused. These aren't cases of `Problem`, since callers may have a match
 // that lists all of those.
@@ -44,19 +43,14 @@ pub fn Part.lopsided(plus: Number, minus: Number, label: Str = "") -> Part fails
     result.plus == plus and result.minus == minus and result.label == unicode.trim(label)
   }
 
-  // In some fields a negative side means that both shifts point the same way, so dropping its sign
-  // could report the wrong interval.
-  if plus.coefficient.negative or minus.coefficient.negative { fail :negative_uncertainty }
+  check_sides(plus, minus)
   Part { plus, minus, label: unicode.trim(label) }
 }
 
-// The same, for sides and a label that have been checked.
-internal fn Part.of_checked(plus: Number, minus: Number, label: Str) -> Part {
-  proved require not plus.coefficient.negative and not minus.coefficient.negative
-  proved require unicode.trim(label) == label
-  claim result.plus == plus and result.minus == minus and result.label == label
-
-  Part { plus, minus, label }
+// In some fields a negative side means that both shifts point the same way, so dropping its sign
+// could report the wrong interval.
+fn check_sides(plus: Number, minus: Number) fails Problem {
+  if plus.coefficient.negative or minus.coefficient.negative { fail :negative_uncertainty }
 }
 
 // Reads ± `uncertainty`, as `Number.parse` does.
