@@ -6,6 +6,7 @@ import ./src/column
 import ./src/measurement
 import ./src/number
 import ./src/policy
+import ./src/problem
 import ./src/rounded
 import ./src/style
 
@@ -13,8 +14,8 @@ must only panic explicitly
 
 pub type Number = number.Number
 pub type Place = number.Place
-pub type MaxDigits = number.MaxDigits
-pub type Problem = number.Problem
+pub type MaxDigits = problem.MaxDigits
+pub type Problem = problem.Problem
 
 pub type Part = measurement.Part
 pub type PartsProblem = measurement.PartsProblem

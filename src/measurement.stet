@@ -3,9 +3,11 @@
 part measurement_part
 
 import unicode
-import ./number { EitherFloat, Number, Problem }
+import ./float_input { FloatInput }
+import ./number { Number }
 import ./part_view { PartView }
 import ./policy { Policy }
+import ./problem { Problem }
 import ./root
 import ./rounded { Rounded }
 import ./total { Total }
@@ -66,7 +68,7 @@ pub fn Measurement.parse_lopsided(value: Str, plus: Str, minus: Str) -> Measurem
 }
 
 // Returns `value` ± `uncertainty`, each as the decimal that it prints as.
-pub fn Measurement.of_floats(value: any EitherFloat, uncertainty: any EitherFloat) -> Measurement
+pub fn Measurement.of_floats(value: any FloatInput, uncertainty: any FloatInput) -> Measurement
     fails Problem {
   Measurement(Number.of_float(value), Number.of_float(uncertainty))
 }

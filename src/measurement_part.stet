@@ -64,6 +64,6 @@ pub fn Part.parse_lopsided(plus: Str, minus: Str, label: Str = "") -> Part fails
 }
 
 // Returns ± `uncertainty`, as the decimal that it prints as.
-pub fn Part.of_float(uncertainty: any EitherFloat, label: Str = "") -> Part fails Problem {
+pub fn Part.of_float(uncertainty: any FloatInput, label: Str = "") -> Part fails Problem {
   Part(Number.of_float(uncertainty), label)
 }

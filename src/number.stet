@@ -1,31 +1,14 @@
-// Exact decimal numbers. Nothing here goes through binary floating point, so 2.675 is a true tie.
+// Exact decimal numbers, and how one is read. Nothing here goes through binary floating point, so
+// 2.675 is a true tie.
+
+part number_rounding
 
 import big
 import decimal
 import unicode
 import ./exact
-
-// Why an input was refused.
-pub type Problem =
-  | not_a_number(Text)
-  | too_many_digits(MaxDigits)
-  | not_finite
-  | negative_uncertainty
-
-pub Problem is Shown {
-  fn text(self) -> Text {
-    match self {
-      :not_a_number(text) => "\"{text}\" isn't a decimal number"
-      :too_many_digits(limit) => "a number has more than {limit} digits in full (see max_digits)"
-      :not_finite => "a number is infinite or NaN"
-      :negative_uncertainty => "an uncertainty can't be negative"
-    }
-  }
-}
-
-// How many digits a number may have when it's written out with no exponent or leading zeros
-// before the point. The top of the range is the largest exponent that a Number can hold.
-pub type MaxDigits = Int where 1 <= it <= 0x7fff_ffff
+import ./float_input { FloatInput }
+import ./problem { MaxDigits, Problem }
 
 pub const default_max_digits: MaxDigits = 5_000
 
@@ -89,74 +72,9 @@ fn without_leading_zeros(digits: Str) -> Text {
   digits[first..]
 }
 
-// An F32 or an F64. A parameter of type F64 would take an F32 too, but widen 2.675 to
-// 2.674999952316284 on the way in.
-pub trait EitherFloat {
-  // Returns the F64 that prints the same.
-  as_printed(self) -> F64
-}
-
-pub F64 is EitherFloat {
-  fn as_printed(self) -> F64 { self }
-}
-
-pub F32 is EitherFloat {
-  fn as_printed(self) -> F64 { @shortest_f64() }
-}
-
-// A caller may also give a bare 1500, which arrives as an Int, or a float that's behind a pointer.
-pub Int is EitherFloat {
-  fn as_printed(self) -> F64 { F64(self) }
-}
-
-pub Box<T: EitherFloat> is EitherFloat {
-  fn as_printed(self) -> F64 { @value.as_printed() }
-}
-
-pub Frozen<T: EitherFloat + Owned> is EitherFloat {
-  fn as_printed(self) -> F64 { @value.as_printed() }
-}
-
 // Returns the decimal that a float of either size prints as, so 0.1 is exactly one tenth.
-pub fn Number.of_float(float: any EitherFloat) -> Number fails Problem {
+pub fn Number.of_float(float: any FloatInput) -> Number fails Problem {
   printed = float.as_printed()
   if not printed.is_finite() { fail :not_finite }
   Number.parse("{printed}")
-}
-
-// Returns the place of the number's first digit, which is -2 for 0.035.
-internal fn Number.leading_place(self) -> Int { @exponent + digit_count(@coefficient) - 1 }
-
-// Returns how many digits a whole number has. Zero has one.
-internal fn digit_count(whole: big.Integer) -> Size {
-  claim result == exact.digit_count(whole.magnitude.value())
-
-  whole.magnitude.decimal().size
-}
-
-// Rounds the number at `place`, and returns how many units of that place it comes to. So 1.236 is
-// 124 at place -2, and 12360 at place -4.
-internal fn Number.count_at(self, place: Place, mode: Round) -> big.Integer {
-  claim result.value() == exact.units(self, place, mode)
-
-  // The exponent may be billions of places away, so no power of ten is made that isn't needed.
-  if @coefficient.is_zero() { return @coefficient }
-  if place <= @exponent { return @coefficient.mul(ten_to(@exponent - place)) }
-
-  // A number that's under a tenth of a unit rounds the same way, however far under it is.
-  dropped = min(place - @exponent, digit_count(@coefficient) + 1)
-  count = @coefficient.div_rounded(ten_to(dropped), mode) else panic("a power of ten isn't 0")
-
-  // `big` claims that its quotient is rounded correctly, and only one number is.
-  spec unit = exact.unit_size(self, place)
-  proof exact.power_grows(dropped, place - @exponent)
-  proof exact.rounding_is_unique(count.value(), @coefficient.value(), unit, mode)
-  count
-}
-
-internal fn ten_to(n: Int) -> big.Integer {
-  require n >= 0
-  claim result.value() == big.power(10, n)
-
-  big.Integer.from_int(10).pow(Size.of(n) else panic("no number has 2^56 digits"))
 }

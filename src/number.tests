@@ -65,18 +65,3 @@ test "any finite float reads back" (float: F64) {
   number = Number.of_float(float)
   expect "{number.coefficient}e{number.exponent}".to_float() == float
 }
-
-test "a number is counted in units of any place" {
-  number = Number(-1245, -3)
-  expect number.count_at(-5, :half_up).to_int() == -124500
-  expect number.count_at(-2, :half_up).to_int() == -125
-  expect number.count_at(-2, :half_even).to_int() == -124
-  expect number.count_at(4, :half_up).to_int() == 0
-  expect number.count_at(4, :up).to_int() == -1
-}
-
-test "a problem says what was wrong" {
-  expect "{Problem.not_a_number("1,5")}" == `"1,5" isn't a decimal number`
-  expect "{Problem.too_many_digits(9)}"
-    == "a number has more than 9 digits in full (see max_digits)"
-}
