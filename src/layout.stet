@@ -89,6 +89,29 @@ pub spec fn padded(figures: Figures, padding: Padding, notation: Notation, mediu
     + repeated_byte(' ', padding.after)
 }
 
+// A padded cell is still one with more spaces at its end.
+pub proof fn may_end_in_spaces(
+  cell: [u8],
+  count: Int,
+  figures: Figures,
+  notation: Notation,
+  medium: Medium,
+) {
+  require is_padded(cell, figures, notation, medium)
+  claim is_padded(cell + repeated_byte(' ', count), figures, notation, medium)
+
+  prove every padding: Padding {
+    if cell == padded(figures, padding, notation, medium) {
+      cell + repeated_byte(' ', count) == padded(
+        figures,
+        Padding { ..padding, after: max(padding.after, 0) + max(count, 0) },
+        notation,
+        medium,
+      )
+    }
+  }
+}
+
 pub spec fn numbers(figures: Figures, notation: Notation, medium: Medium) -> [u8] {
   opaque
 

@@ -41,28 +41,38 @@ pub fn aligned(rows: [Figures], style: Style) -> List<Text> {
   claim result.size == rows.size
   claim every at, cell in result { layout.is_padded(cell, rows[at], style.notation, medium) }
 
-  bare = rows.map(value)
-  whole_width = widest(bare, whole_size)
-  values = bare.map(text => " ".repeat(whole_width - whole_size(text)) + text)
-
-  // A ± lines up too, but parentheses have to touch the digits that they count.
-  value_width = if style.notation is :plus_minus { widest(values, Str.char_count) } else { 0 }
-  gaps = margin_gaps(rows, style)
-  cells = List.filled_by(rows.size, i => {
-    with_margins(values[i].pad_end(value_width), rows[i], gaps[i], style)
-  })
-
-  cell_width = widest(cells, columns)
+  cells = lined_up(rows, style)
+  width = widest(cells, columns)
   List.filled_by(rows.size, at => {
-    after = cell_width - columns(cells[at])
-    cell = cells[at] + " ".repeat(after)
-    spec padding = layout.Padding {
-      before: whole_width - whole_size(bare[at]),
-      between: max(value_width - values[at].char_count(), 0),
-      gaps: gaps[at],
-      after,
+    after = width - columns(cells[at])
+    proof layout.may_end_in_spaces(cells[at], after, rows[at], style.notation, medium)
+    cells[at] + " ".repeat(after)
+  })
+}
+
+// Returns the cells with their points and their parts in line, but not yet their ends.
+fn lined_up(rows: [Figures], style: Style) -> List<Text> {
+  spec medium = medium_of(style.symbols)
+  claim result.size == rows.size
+  claim every at, cell in result { layout.is_padded(cell, rows[at], style.notation, medium) }
+
+  values = rows.map(value)
+  whole_width = widest(values, whole_size)
+  fraction_width = widest(values, fraction_size)
+  gaps = margin_gaps(rows, style)
+  List.filled_by(rows.size, at => {
+    before = whole_width - whole_size(values[at])
+
+    // A ± lines up too, but parentheses have to touch the digits that they count.
+    between = if style.notation is :plus_minus {
+      fraction_width - fraction_size(values[at])
+    } else {
+      0
     }
 
+    start = " ".repeat(before) + values[at] + " ".repeat(between)
+    cell = with_margins(start, rows[at], gaps[at], style)
+    spec padding = layout.Padding { before, between, gaps: gaps[at], after: 0 }
     prove cell == layout.padded(rows[at], padding, style.notation, medium)
     prove layout.is_padded(cell, rows[at], style.notation, medium)
     cell
@@ -86,9 +96,15 @@ fn margin_gaps(rows: [Figures], style: Style) -> List<List<Int>> {
   widths.map(row => List.filled_by(row.size, at => most[at] - row[at]))
 }
 
+// A label may have wide characters or combining marks, so anything that could hold one is measured
+// in a terminal's columns.
 fn columns(text: Str) -> Size { unicode.display_width(text) }
 
+// A value is all ASCII, so each of its bytes is a column. This counts those before its point.
 fn whole_size(number: Str) -> Size { number.find_or_end('.') }
+
+// This counts the rest, including the point.
+fn fraction_size(number: Str) -> Size { number.size - whole_size(number) }
 
 fn widest(texts: [Text], width: fn(Str) -> Size) -> Size {
   var most: Size = 0
