@@ -1,6 +1,6 @@
 // Metric prefixes, and the units that can take one.
 
-import unicode
+import ./unit_tokens { Tokens }
 
 // Returns the prefix for 10^`exponent`, or none if there isn't one or `unit` can't take it.
 pub fn for_unit(exponent: Int, unit: Str) -> Str? {
@@ -50,78 +50,65 @@ const prefixable_units = """
   L l eV Da bar Torr cal Wh Ah VA pc Jy Ci B bit
   """
 
-// What else may follow one of those in a product, with no sign between them.
-const other_factors = "min h hr d a y yr ha t au Å M atm °C °F √Hz rms ac dc"
+// A prefix binds to the first symbol before any power does, so km² is 10⁶ m² and not 10³ m². So a
+// unit takes one only if it starts with a listed symbol, and what follows can't be a power.
+fn takes_prefix(unit: Str) -> Bool {
+  var tokens = Tokens(unit)
+  :word(first) = tokens.next() else return false
+  if not prefixable_units.words().has(first) { return false }
+
+  match tokens.next() {
+    :end => true
+    // Anything may divide it, as in "g/100 g", since a power there is only the divisor's.
+    :per => true
+    :slash => tokens.next() is not :end
+    // Nobody writes a power in words after a times sign, so a word there is a factor even if it's
+    // unknown, as in "N·foo". Anything else may be a power, as in "m**2".
+    :times => tokens.next() is :word(_) | :open
+    // A space or a dot may only look like a product, as in "m squared" and "A.U.". No list could
+    // have every way to say such things, so here each word has to be known.
+    :space | :dot => is_product_of_known_words(tokens)
+    // This is a power, as in "m²" and "m^2", or something that's not understood.
+    :word(_) | :open | :other => false
+  }
+}
+
+// Whether all that comes before any divisor starts with a word, and has only words that are known.
+fn is_product_of_known_words(take tokens: Tokens) -> Bool {
+  claim terminates
+
+  var token = tokens.next()
+  if token is :open { token = tokens.next() }
+  if token is not :word(_) { return false }
+
+  while token is not :end | :slash | :per {
+    decreases tokens.rest.size + if token is :end { 0 } else { 1 }
+
+    if token is :word(word) and not is_known_word(word) { return false }
+    next = tokens.next()
+
+    // A dot that joins nothing ends an abbreviation, such as "s.d.", whose letters aren't units.
+    if token is :dot and next is :end | :space | :times | :slash | :per { return false }
+    token = next
+  }
+
+  true
+}
+
+// Units that may be a later factor, though they take no prefix themselves.
+const unprefixed_units = "min h hr d a y yr ha t au Å M atm °C °F √Hz"
+
+// These aren't units, but say how one was measured, as in "V rms". They leave its size alone, so
+// "mV rms" is right.
+const qualifiers = "rms ac dc"
 
 // The prefixes that a later factor may have. Micro is here as U+00B5, U+03BC and u.
 const all_prefixes = "q r y z a f p n \u{b5} \u{3bc} u m c d da h k M G T P E Z Y R Q"
 
-// A prefix binds to the first symbol before any power does, so km² is 10⁶ m² and not 10³ m². It's
-// safe only if that symbol stands alone, or is multiplied or divided by another.
-fn takes_prefix(unit: Str) -> Bool {
-  prefixable_units.words().any(first => {
-    unit.strip_prefix(first) is some(rest)
-      and (rest.is_empty() or starts_another_factor(respelled(rest)))
-  })
-}
-
-// Returns `text` with * for each times sign, and one space for each run of whitespace, or none if
-// that's beside a * or a /.
-fn respelled(text: Str) -> Text {
-  var plain = ""
-  for c in text.chars {
-    if c.is_space() {
-      if plain.bytes.last() is not some(' ' | '*' | '/') { plain.push(' ') }
-    } else if c is '/' | '·' | '⋅' | '*' | '×' {
-      if plain.ends_with(" ") { _ = plain.pop() }
-      plain.push(if c == '/' { '/' } else { '*' })
-    } else {
-      plain.push_char(c)
-    }
-  }
-
-  plain
-}
-
-fn starts_another_factor(rest: Str) -> Bool {
-  if rest.starts_with(" per ") { return true }
-  if rest.strip_prefix("/") is some(divisor) { return not divisor.is_empty() }
-
-  // This turns away the power in "m**2".
-  if rest.strip_prefix("*") is some(factor) {
-    return factor.starts_with("(") or starts_with_symbol(factor)
-  }
-
-  // A space or a dot may only look like a product, as in "m to the fourth" and "A.U.".
-  (rest.starts_with(" ") or rest.starts_with(".")) and is_product_of_units(rest[1..])
-}
-
-// Any word could be a power, so each has to be a known unit, up to where a divisor begins.
-fn is_product_of_units(text: Str) -> Bool {
-  product = text.cut('/').0.cut_text(" per ").0
-  is_abbreviation = product.ends_with(".") or product.contains(". ") or product.contains(".*")
-  not is_abbreviation
-    and starts_with_symbol(product.trim_prefix("("))
-    and symbols_in(product).all(is_unit)
-}
-
-// Returns "kg" and "m" for "(kg m²)".
-fn symbols_in(text: Str) -> List<Text> {
-  var spaced = ""
-  for c in text.chars {
-    spaced.push_char(if is_in_symbol(c) { c } else { ' ' })
-  }
-
-  spaced.words().map(word => "{word}")
-}
-
-fn starts_with_symbol(text: Str) -> Bool { text.chars.first() is some(c) and is_in_symbol(c) }
-
-fn is_in_symbol(c: Char) -> Bool { unicode.is_letter(c) or c is '°' | '√' }
-
-fn is_unit(word: Str) -> Bool {
+fn is_known_word(word: Str) -> Bool {
   prefixable_units.words().has(word)
-    or other_factors.words().has(word)
+    or unprefixed_units.words().has(word)
+    or qualifiers.words().has(word)
     or all_prefixes.words().any(prefix => {
       word.strip_prefix(prefix) is some(unit) and prefixable_units.words().has(unit)
     })

@@ -1,3 +1,4 @@
+import unicode
 import ./measurement { Measurement }
 import ./style { Style, Symbols }
 
