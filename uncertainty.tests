@@ -1,6 +1,4 @@
-fn counts(rounded: Rounded) -> Text {
-  "{rounded.value} {rounded.plus} {rounded.minus} e{rounded.place}"
-}
+import ./tests/helpers { counts }
 
 test "the longest numbers that are read by default are written in full" {
   nines = "9".repeat(5000)

@@ -1,11 +1,6 @@
 import ./measurement { Measurement }
 import ./policy { Policy }
-
-const parenthesized = Style { notation: :parenthesized }
-
-fn written(value: Str, uncertainty: Str, style: Style = Style {}) -> Text {
-  Measurement.parse(value, uncertainty).round().to_text(style)
-}
+import /tests/helpers { parenthesized, written }
 
 fn lopsided(value: Str, plus: Str, minus: Str, style: Style = Style {}) -> Text {
   Measurement.parse_lopsided(value, plus, minus).round().to_text(style)

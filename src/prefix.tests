@@ -1,16 +1,25 @@
 import unicode
 import ./measurement { Measurement }
 import ./style { Style, Symbols }
+import /tests/helpers { written }
 
-fn written(value: Str, uncertainty: Str, unit: Str, symbols: Symbols = :unicode) -> Text {
-  Measurement.parse(value, uncertainty).round().to_text(Style { exponent: :prefix, unit, symbols })
+fn prefixed(unit: Str, symbols: Symbols = :unicode) -> Style {
+  Style { exponent: :prefix, unit, symbols }
+}
+
+fn expect_prefix(unit: Str) {
+  expect written("1500", "25", prefixed(unit)) == "(1.500 ± 0.025) k{unit}"
+}
+
+fn expect_exponent(unit: Str) {
+  expect written("1500", "25", prefixed(unit)) == "(1.500 ± 0.025) × 10³ {unit}"
 }
 
 test "a prefix stands in for the engineering exponent" {
-  expect written("47123", "120", "Ω") == "(47.12 ± 0.12) kΩ"
-  expect written("0.0000123", "0.0000012", "s") == "(12.3 ± 1.2) µs"
-  expect written("0.0000123", "0.0000012", "s", :ascii) == "(12.3 +/- 1.2) us"
-  expect written("12.3", "1.2", "V") == "(12.3 ± 1.2) V"
+  expect written("47123", "120", prefixed("Ω")) == "(47.12 ± 0.12) kΩ"
+  expect written("0.0000123", "0.0000012", prefixed("s")) == "(12.3 ± 1.2) µs"
+  expect written("0.0000123", "0.0000012", prefixed("s", :ascii)) == "(12.3 +/- 1.2) us"
+  expect written("12.3", "1.2", prefixed("V")) == "(12.3 ± 1.2) V"
 }
 
 test "with no unit there's an exponent, since a lone m would read as meters" {
@@ -23,32 +32,32 @@ test "with no unit there's an exponent, since a lone m would read as meters" {
 }
 
 test "a count doesn't get a lone k either" {
-  expect written("47123", "120", "") == "(47.12 ± 0.12) × 10³"
+  expect written("47123", "120", prefixed("")) == "(47.12 ± 0.12) × 10³"
   count = Measurement.parse("47120", "120").round()
   expect count.to_text(Style { exponent: :prefix, notation: :parenthesized }) == "47.12(12) × 10³"
 }
 
 test "a carry can reach the next prefix" {
-  expect written("999960", "1200", "Hz") == "(1.0000 ± 0.0012) MHz"
+  expect written("999960", "1200", prefixed("Hz")) == "(1.0000 ± 0.0012) MHz"
 }
 
 test "every prefix from quecto to quetta is in its place" {
   for step, prefix in "q r y z a f p n µ m _ k M G T P E Z Y R Q".words().list() {
     exponent = 3 * step - 30
     expected = "(1.50 ± 0.25) {prefix.trim_prefix("_")}g"
-    expect written("1.5e{exponent}", "0.25e{exponent}", "g") == expected
+    expect written("1.5e{exponent}", "0.25e{exponent}", prefixed("g")) == expected
   }
 }
 
 test "beyond the last prefix there's an exponent" {
-  expect written("1.5e33", "0.25e33", "g") == "(1.50 ± 0.25) × 10³³ g"
-  expect written("15e-33", "2.5e-33", "g") == "(15.0 ± 2.5) × 10⁻³³ g"
+  expect written("1.5e33", "0.25e33", prefixed("g")) == "(1.50 ± 0.25) × 10³³ g"
+  expect written("15e-33", "2.5e-33", prefixed("g")) == "(15.0 ± 2.5) × 10⁻³³ g"
 }
 
 test "a compound unit takes the prefix on its first symbol" {
   unit =
     each("m/s", "m/s²", "m s⁻¹", "m / s", "N·m", "N*m", "W/(m K)", "mol/L", "V/√Hz", "V/µs", "V/°C")
-  expect written("1500", "25", unit) == "(1.500 ± 0.025) k{unit}"
+  expect_prefix(unit)
 }
 
 test "a unit that a prefix would distort keeps an exponent" {
@@ -70,12 +79,12 @@ test "a unit that a prefix would distort keeps an exponent" {
     "%",
     "°C",
   )
-  expect written("1500", "25", unit) == "(1.500 ± 0.025) × 10³ {unit}"
+  expect_exponent(unit)
 }
 
 test "a power in words, or a dotted abbreviation, isn't taken for a product" {
   unit = each("m squared", "m sq.", "m cubed", "m.p.h.", "m.p.g", "g.p.m.")
-  expect written("1500", "25", unit) == "(1.500 ± 0.025) × 10³ {unit}"
+  expect_exponent(unit)
 }
 
 test "nor is one that's spelled some other way" {
@@ -93,44 +102,44 @@ test "nor is one that's spelled some other way" {
     "m.P.H.",
   )
 
-  expect written("1500", "25", unit) == "(1.500 ± 0.025) × 10³ {unit}"
+  expect_exponent(unit)
 }
 
 test "a product that's spelled much like those still takes a prefix" {
   unit = each("N.m", "m.s-1", "N s", "m per second squared", "g/cu cm", "g.pc")
-  expect written("1500", "25", unit) == "(1.500 ± 0.025) k{unit}"
+  expect_prefix(unit)
 }
 
 test "a unit takes a prefix if it's divided by a number, or multiplied with a cross or spaces" {
-  expect written("0.0123", "0.0012", "g/100 g") == "(12.3 ± 1.2) mg/100 g"
+  expect written("0.0123", "0.0012", prefixed("g/100 g")) == "(12.3 ± 1.2) mg/100 g"
   unit = each("g/100g", "g/24 h", "L/100 km", "N×m", "N × m", "N · m", "N * m", "m /s", "m/ s")
-  expect written("1500", "25", unit) == "(1.500 ± 0.025) k{unit}"
+  expect_prefix(unit)
 }
 
 test "so does a product with a no-break space, a thin space or two spaces" {
   space = each("\u{a0}", "\u{2009}", "  ")
   unit = each("N{space}m", "m{space}s⁻¹")
-  expect written("1500", "25", unit) == "(1.500 ± 0.025) k{unit}"
+  expect_prefix(unit)
 }
 
 test "a power or a prefixed unit keeps the exponent, whatever its spaces and divisor" {
   unit = each("m ** 2", "m * 2", "m × 10³", "m²/100 g", "kg/100 g", "m\u{a0}squared", "m\u{a0}²")
-  expect written("1500", "25", unit) == "(1.500 ± 0.025) × 10³ {unit}"
+  expect_exponent(unit)
 }
 
 test "so does a unit that's divided by nothing" {
   unit = each("m/", "m /", "m/ ", "m / ")
-  expect written("1500", "25", unit) == "(1.500 ± 0.025) × 10³ {unit}"
+  expect_exponent(unit)
 }
 
 test "an unknown word takes a prefix after a times sign, but not after a space" {
   unit = each("N·foo", "N · foo", "N×foo", "N·(m s)")
-  expect written("1500", "25", unit) == "(1.500 ± 0.025) k{unit}"
-  expect written("1500", "25", "N foo") == "(1.500 ± 0.025) × 10³ N foo"
+  expect_prefix(unit)
+  expect_exponent("N foo")
 }
 
 test "a unit goes by its spelling, so m/z is read as meters" {
-  expect written("1296.685", "0.012", "m/z") == "(1.296685 ± 0.000012) km/z"
+  expect written("1296.685", "0.012", prefixed("m/z")) == "(1.296685 ± 0.000012) km/z"
 }
 
 // The SI's units that have no prefix of their own, and then the others that take one in practice.
@@ -150,16 +159,12 @@ const prefixes = "q r y z a f p n µ u m c d da h k M G T P E Z Y R Q"
 
 test "the metric units take a prefix, and no others are listed" {
   expect prefixable_units.words().list().sorted() == metric_units.words().list().sorted()
-  for unit in metric_units.words() {
-    expect written("1500", "25", unit) == "(1.500 ± 0.025) k{unit}"
-  }
+  for unit in metric_units.words() { expect_prefix(unit) }
 }
 
 test "a unit that isn't metric keeps an exponent, alone or in a compound" {
   rest = each("", "/s", " s")
-  for unit in other_units.words() {
-    expect written("1500", "25", unit + rest) == "(1.500 ± 0.025) × 10³ {unit}{rest}"
-  }
+  for unit in other_units.words() { expect_exponent(unit + rest) }
 }
 
 test "a unit never gets a second prefix" {
@@ -227,7 +232,7 @@ fn is_known(word: Str) -> Bool {
 test "any product of units takes a prefix, whatever divides it" (first: u8, factors: List<Factor>) {
   product = pick(metric_units, first) + factors.map(factor => factor.spelled()).join("")
   unit = product + each("", "/s", " / day", " per second squared", "/100 g", " /24h", "/ %")
-  expect written("1500", "25", unit) == "(1.500 ± 0.025) k{unit}"
+  expect_prefix(unit)
 }
 
 // No list could have every way to write a power or a unit's name, in every language. So a prefix is
@@ -243,7 +248,7 @@ test "an unknown word could mean anything, so it keeps the exponent" (
 
   between = factors.map(factor => Factor { ..factor, times: :space }.spelled()).join("")
   unit = pick(metric_units, first) + between + each(" {word}", " ({word})", ".{word}")
-  expect written("1500", "25", unit) == "(1.500 ± 0.025) × 10³ {unit}"
+  expect_exponent(unit)
 }
 
 test "a dotted abbreviation keeps the exponent, even if its letters are units" {

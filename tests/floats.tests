@@ -1,18 +1,17 @@
 // Floats of either size, as a caller meets them.
 
 import uncertainty { Measurement, Number, Part, Policy, Problem, Style }
+import ./helpers { rounding_up }
 
-const rounding_up = Policy { rounds_uncertainty_up: true }
-
-fn written(value: F32, uncertainty: F32, policy: Policy = Policy {}) -> Text {
+fn of_f32s(value: F32, uncertainty: F32, policy: Policy = Policy {}) -> Text {
   Measurement.of_floats(value, uncertainty).round(policy).to_text()
 }
 
 test "a 32-bit float is rounded by the digits that it prints with" {
-  expect written(2.675, 0.12) == "2.68 ± 0.12"
-  expect written(9.81, 0) == "9.81 ± 0.00"
-  expect written(9.81, 0.1, rounding_up) == "9.81 ± 0.10"
-  expect written(9.81, 0.1, Policy { ..rounding_up, digits: :significant(1) }) == "9.8 ± 0.1"
+  expect of_f32s(2.675, 0.12) == "2.68 ± 0.12"
+  expect of_f32s(9.81, 0) == "9.81 ± 0.00"
+  expect of_f32s(9.81, 0.1, rounding_up) == "9.81 ± 0.10"
+  expect of_f32s(9.81, 0.1, Policy { ..rounding_up, digits: :significant(1) }) == "9.8 ± 0.1"
 }
 
 test "so are parts that are made from 32-bit floats, and their total" {
@@ -31,8 +30,8 @@ test "a 32-bit float that's infinite or NaN is refused" {
   bad = each(F32.infinity(), -F32.infinity(), F32.nan())
   expect Number.of_float(bad) fails :not_finite
   expect Part.of_float(bad) fails :not_finite
-  expect written(bad, 1) fails :not_finite
-  expect written(1, bad) fails :not_finite
+  expect of_f32s(bad, 1) fails :not_finite
+  expect of_f32s(1, bad) fails :not_finite
 }
 
 test "an infinite float is refused in plain words" {

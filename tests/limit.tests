@@ -1,45 +1,39 @@
 // A limit on the number of decimals, as a caller meets it.
 
 import uncertainty { Column, Measurement, Number, Part, Policy, Style }
+import ./helpers { parenthesized, unlabelled, written }
 
 const no_decimals = Policy { max_decimals: 0 }
 const two_decimals = Policy { max_decimals: 2 }
-const rounding_up = Policy { ..two_decimals, rounds_uncertainty_up: true }
-const to_even = Policy { ..two_decimals, ties: :to_even }
-
-fn written(value: Str, uncertainty: Str, policy: Policy) -> Text {
-  Measurement.parse(value, uncertainty).round(policy).to_text()
-}
-
-fn unlabelled(value: Str, sides: [Str]) -> Measurement {
-  Measurement.of_parts(Number.parse(value), sides.map(side => Part.parse(side)))
-}
+const two_decimals_up = Policy { ..two_decimals, rounds_uncertainty_up: true }
+const two_decimals_to_even = Policy { ..two_decimals, ties: :to_even }
 
 test "both numbers are rounded once, at the limit" {
   // By way of 12.345, it would become 12.35.
   mean = Measurement.parse("12.3446", "0.0234")
   expect mean.round(two_decimals).to_text() == "12.34 ± 0.02"
-  expect mean.round(two_decimals).to_text(Style { notation: :parenthesized }) == "12.34(2)"
-  expect mean.round(rounding_up).to_text() == "12.34 ± 0.03"
+  expect mean.round(two_decimals).to_text(parenthesized) == "12.34(2)"
+  expect mean.round(two_decimals_up).to_text() == "12.34 ± 0.03"
 }
 
 test "a limit that isn't passed changes nothing" {
-  expect written("12.3446", "0.0234", Policy { max_decimals: each(3, 6, 255) }) == "12.345 ± 0.023"
-  expect written("12345", "678", no_decimals) == "(1.235 ± 0.068) × 10⁴"
+  expect written("12.3446", "0.0234", policy: Policy { max_decimals: each(3, 6, 255) })
+    == "12.345 ± 0.023"
+  expect written("12345", "678", policy: no_decimals) == "(1.235 ± 0.068) × 10⁴"
 }
 
 test "the choice for ties applies at the limit" {
-  expect written("7.125", "0.045", two_decimals) == "7.13 ± 0.05"
-  expect written("7.125", "0.045", to_even) == "7.12 ± 0.04"
+  expect written("7.125", "0.045", policy: two_decimals) == "7.13 ± 0.05"
+  expect written("7.125", "0.045", policy: two_decimals_to_even) == "7.12 ± 0.04"
 }
 
 test "a carry doesn't move the place from the limit" {
-  expect written("9.996", "0.097", two_decimals) == "10.00 ± 0.10"
+  expect written("9.996", "0.097", policy: two_decimals) == "10.00 ± 0.10"
 }
 
 test "a limit of 0 keeps whole numbers" {
-  expect written("1234.56", "7.89", no_decimals) == "1235 ± 8"
-  expect written("-0.3", "2.4", no_decimals) == "0 ± 2"
+  expect written("1234.56", "7.89", policy: no_decimals) == "1235 ± 8"
+  expect written("-0.3", "2.4", policy: no_decimals) == "0 ± 2"
 }
 
 test "a lopsided uncertainty is limited, by either rule for digits" {
@@ -73,7 +67,7 @@ test "a limit may take away a prefix, and so add decimals to what's written" {
 }
 
 test "an exact value isn't limited" {
-  expect written("3.14159", "0", two_decimals) == "3.14159 ± 0.00000"
+  expect written("3.14159", "0", policy: two_decimals) == "3.14159 ± 0.00000"
 
   exact = unlabelled("3.14159", ["0", "0"])
   expect exact.round(two_decimals).to_text() == "3.14159 ± 0.00000 ± 0.00000"
@@ -92,11 +86,11 @@ test "each row of a column is limited by itself" {
 }
 
 test "the limit gives way only as far as it must, to keep an uncertainty from vanishing" {
-  expect written("12.3446", "0.0023", two_decimals) == "12.345 ± 0.002"
-  expect written("12.3446", "0.00063", two_decimals) == "12.345 ± 0.001"
-  expect written("12.3446", "0.005", two_decimals) == "12.34 ± 0.01"
-  expect written("12.3446", "0.005", to_even) == "12.345 ± 0.005"
-  expect written("0", "0.0023", two_decimals) == "0.000 ± 0.002"
+  expect written("12.3446", "0.0023", policy: two_decimals) == "12.345 ± 0.002"
+  expect written("12.3446", "0.00063", policy: two_decimals) == "12.345 ± 0.001"
+  expect written("12.3446", "0.005", policy: two_decimals) == "12.34 ± 0.01"
+  expect written("12.3446", "0.005", policy: two_decimals_to_even) == "12.345 ± 0.005"
+  expect written("0", "0.0023", policy: two_decimals) == "0.000 ± 0.002"
 }
 
 test "it gives way for either side, but not for one that was zero" {
@@ -113,7 +107,7 @@ test "it gives way for a part or a total only if that's written" {
   small = unlabelled("12.3446", ["0.003", "0.004"])
   expect small.round(two_decimals).to_text() == "12.345 ± 0.003 ± 0.004"
   expect small.round_total(two_decimals).to_text() == "12.34 ± 0.01"
-  expect small.round_total(to_even).to_text() == "12.345 ± 0.005"
+  expect small.round_total(two_decimals_to_even).to_text() == "12.345 ± 0.005"
 }
 
 test "a total that would vanish may start several places above its parts" {
@@ -122,11 +116,11 @@ test "a total that would vanish may start several places above its parts" {
 }
 
 test "an uncertainty that's rounded up never passes the limit" {
-  expect written("12.3446", each("0.0023", "1e-5000"), rounding_up) == "12.34 ± 0.01"
+  expect written("12.3446", each("0.0023", "1e-5000"), policy: two_decimals_up) == "12.34 ± 0.01"
 
   small = unlabelled("12.3446", ["0.003", "1e-5000"])
-  expect small.round(rounding_up).to_text() == "12.34 ± 0.01 ± 0.01"
-  expect small.round_total(rounding_up).to_text() == "12.34 ± 0.01"
+  expect small.round(two_decimals_up).to_text() == "12.34 ± 0.01 ± 0.01"
+  expect small.round_total(two_decimals_up).to_text() == "12.34 ± 0.01"
 }
 
 test "the largest limit" {

@@ -2,18 +2,7 @@
 
 import markup
 import uncertainty { Column, Measurement, Number, Part, Policy, Rounded, Style }
-
-const parenthesized = Style { notation: :parenthesized }
-const rounding_up = Policy { rounds_uncertainty_up: true }
-const to_even = Policy { ties: :to_even }
-
-fn labelled(value: Str, parts: [(Str, Str)]) -> Measurement {
-  Measurement.of_parts(Number.parse(value), parts.map(((label, side)) => Part.parse(side, label)))
-}
-
-fn unlabelled(value: Str, sides: [Str]) -> Measurement {
-  Measurement.of_parts(Number.parse(value), sides.map(side => Part.parse(side)))
-}
+import ./helpers { labelled, parenthesized, rounding_up, to_even, unlabelled }
 
 test "a label follows its part, except in parentheses" {
   mass = labelled("125.3812", [("stat", "0.1123"), ("syst", "0.0794")])
