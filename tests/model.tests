@@ -24,11 +24,11 @@ table Edge | value: Int {
 }
 
 data Input { coefficient: Coefficient, exponent: SmallExponent }
-data Sample { is_negative: Bool, value: Input, plus: Input, minus: Input? }
+data Source { plus: Input, minus: Input? = none, is_labelled: Bool = false }
+type Sources = List<Source> where it.size >= 1
 
-// A measurement whose first part is in `sample`.
-data Row { sample: Sample, is_labelled: Bool = false, later: List<Source> = [] }
-data Source { plus: Input, minus: Input?, is_labelled: Bool }
+// A measurement, with a source for each of its parts.
+data Row { is_negative: Bool = false, value: Input, sources: Sources }
 
 // What's written of an uncertainty.
 type Detail = parts | total
@@ -52,6 +52,10 @@ data Amounts { value: i128, margins: List<Margin> }
 // What a reader makes of a printed measurement. `last_places` has one for each of its numbers.
 data Reading { amounts: Amounts, exponent: Int, last_places: List<Int> }
 
+fn ones(count: Int) -> Input { Input { coefficient: :plain(u16(count)), exponent: 0 } }
+
+fn thousandths(count: Int) -> Input { Input { coefficient: :plain(u16(count)), exponent: -3 } }
+
 fn Input.digits(self) -> Int {
   match @coefficient {
     :plain(n) => Int(n)
@@ -63,37 +67,34 @@ fn Input.amount(self) -> i128 { i128(@digits()) * one_at(@exponent) }
 
 fn Input.number(self, sign: Int = 1) -> Number { Number(sign * @digits(), i32(@exponent)) }
 
-fn Row.sources(self) -> List<Source> {
-  [Source { plus: @sample.plus, minus: @sample.minus, is_labelled: @is_labelled }] + @later
-}
-
 fn Source.label(self, at: Int) -> Text {
   if @is_labelled { "x".repeat(at + 1) } else { "" }
 }
 
-fn Sample.number(self) -> Number {
-  @value.number(if @is_negative { -1 } else { 1 })
-}
-
-fn Sample.measurement(self) -> Measurement {
-  Measurement.lopsided(@number(), @plus.number(), (@minus else @plus).number())
+// Returns the row with only its first part, and no label. A drawn row is seldom that plain.
+fn Row.plain(self) -> Row {
+  Row { ..self, sources: [Source { ..@sources[0], is_labelled: false }] }
 }
 
 fn Row.measurement(self) -> Measurement {
-  if @later.is_empty() and not @is_labelled { return @sample.measurement() }
+  value = @value.number(if @is_negative { -1 } else { 1 })
+  if @sources is [only] and not only.is_labelled {
+    return Measurement.lopsided(value, only.plus.number(), (only.minus else only.plus).number())
+  }
+
   var parts = List<Part>()
-  for at, source in @sources() {
+  for at, source in @sources {
     minus = source.minus else source.plus
     parts.push(Part.lopsided(source.plus.number(), minus.number(), source.label(at)))
   }
 
-  Measurement.of_parts(@sample.number(), parts)
+  Measurement.of_parts(value, parts)
 }
 
 // Returns the parts or their total, before any rounding.
 fn Row.margins(self, detail: Detail) -> List<Margin> {
   var parts = List<Margin>()
-  for at, source in @sources() {
+  for at, source in @sources {
     minus = source.minus else source.plus
     parts.push(Margin {
       plus: source.plus.amount(),
@@ -108,7 +109,7 @@ fn Row.margins(self, detail: Detail) -> List<Margin> {
 }
 
 fn Row.is_exact_zero(self) -> Bool {
-  @sample.value.digits() == 0 and nonzero_sides(@margins(:parts)).is_empty()
+  @value.digits() == 0 and nonzero_sides(@margins(:parts)).is_empty()
 }
 
 fn nonzero_sides(margins: [Margin]) -> List<i128> {
@@ -171,7 +172,7 @@ fn rounded(amount: i128, place: Int, ties: Ties, is_up: Bool) -> i128 {
 
 // Tries each place from the finest, until the total is short enough.
 fn total_place(row: Row, choices: Choices) -> Int {
-  smaller = nonzero_sides(row.margins(:total)).min() else return row.sample.value.exponent
+  smaller = nonzero_sides(row.margins(:total)).min() else return row.value.exponent
   var place = finest_place + 1
   loop {
     is_short = if choices.rule is :pdg {
@@ -207,9 +208,9 @@ fn model_place(row: Row, choices: Choices, detail: Detail) -> Int {
 
 fn model_amounts(row: Row, choices: Choices, detail: Detail) -> Amounts {
   place = model_place(row, choices, detail)
-  value = rounded(row.sample.value.amount(), place, choices.ties, false)
+  value = rounded(row.value.amount(), place, choices.ties, false)
   Amounts {
-    value: if row.sample.is_negative { -value } else { value },
+    value: if row.is_negative { -value } else { value },
     margins: row.margins(detail).map(margin => Margin {
       plus: rounded(margin.plus, place, choices.ties, choices.rounds_up),
       minus: rounded(margin.minus, place, choices.ties, choices.rounds_up),
@@ -269,7 +270,7 @@ fn read_back(text: Str, notation: Notation) -> Reading {
 }
 
 // Checks one printed measurement against the model, and returns its exponent.
-fn check_printed(text: Str, row: Row, choices: Choices, detail: Detail = :parts) -> Int {
+fn check_printed(text: Str, row: Row, choices: Choices, detail: Detail) -> Int {
   reading = read_back(text, choices.notation)
   var expected = model_amounts(row, choices, detail)
   if choices.notation is :parenthesized {
@@ -368,14 +369,14 @@ fn column_of(rows: [Row], policy: Policy, style: Style, detail: Detail) -> Colum
   }
 }
 
-fn check_single(sample: Sample, choices: Choices) { check_row(Row { sample }, choices, :parts) }
-
-fn check_column(samples: [Sample], choices: Choices) {
-  check_rows(samples.map(sample => Row { sample }), choices, :parts)
+// Checks just a measurement's ASCII text, which is quick enough for a long sweep.
+fn check_text(row: Row, choices: Choices, detail: Detail = :parts) {
+  text = row.round(choices.policy(), detail).to_text(choices.style())
+  _ = check_printed(text, row, choices, detail)
 }
 
 // Checks every way of writing one measurement.
-fn check_row(row: Row, choices: Choices, detail: Detail) {
+fn check_row(row: Row, choices: Choices, detail: Detail = :parts) {
   result = row.round(choices.policy(), detail)
   expect "{result}" == result.to_text(Style {})
 
@@ -386,7 +387,7 @@ fn check_row(row: Row, choices: Choices, detail: Detail) {
 }
 
 // Checks every way of writing a column.
-fn check_rows(rows: [Row], choices: Choices, detail: Detail) {
+fn check_rows(rows: [Row], choices: Choices, detail: Detail = :parts) {
   column = column_of(rows, choices.policy(), choices.style(), detail)
   unicode =
     column_of(rows, choices.policy(), Style { ..choices.style(), symbols: :unicode }, detail)
@@ -457,12 +458,12 @@ fn every_output(measurements: [Measurement], policy: Policy, style: Style) -> Li
     + column.rows.map(row => row.to_html(style).into_text())
 }
 
-test "what's printed reads back as the model's answer" (sample: Sample, choices: Choices) {
-  check_single(sample, choices)
+test "what's printed reads back as the model's answer" (row: Row, choices: Choices) {
+  check_row(row.plain(), choices)
 }
 
-test "so does each row of a column, with one exponent" (samples: List<Sample>, choices: Choices) {
-  check_column(samples, choices)
+test "so does each row of a column, with one exponent" (rows: List<Row>, choices: Choices) {
+  check_rows(rows.map(Row.plain), choices)
 }
 
 // What a label may be made of, and how many columns a terminal gives it.
@@ -511,28 +512,29 @@ test "cells take the same columns as they would with ASCII labels of the same wi
     == labelled_cells(rows.map(row => row.map(as_columns)), Style { symbols }).map(as_columns)
 }
 
-// A random sample seldom has all three numbers zero.
+// A random row seldom has all three numbers zero.
 test "so does an exact zero, singly or anywhere in a column" (
-  samples: List<Sample>,
+  rows: List<Row>,
   choices: Choices,
   exponents: [SmallExponent; 3],
   at: u8,
 ) {
   zeros = exponents.map(exponent => Input { coefficient: :plain(0), exponent })
-  zero = Sample { is_negative: false, value: zeros[0], plus: zeros[1], minus: zeros[2] }
-  check_single(zero, choices)
+  zero = Row { value: zeros[0], sources: [Source { plus: zeros[1], minus: zeros[2] }] }
+  check_row(zero, choices)
 
-  row = Int(at) % (samples.size + 1)
-  check_column(samples[..row] + [zero] + samples[row..], choices)
+  var column = rows.map(Row.plain)
+  column.insert(Int(at) % (rows.size + 1), zero)
+  check_rows(column, choices)
 }
 
 test "with no unit, asking for a prefix writes what an engineering exponent does" (
-  samples: List<Sample>,
+  rows: List<Row>,
   choices: Choices,
 ) {
   prefix = Style { notation: choices.notation, exponent: :prefix, symbols: each(Symbols.all) }
   engineering = Style { ..prefix, exponent: :engineering }
-  measurements = samples.map(sample => sample.measurement())
+  measurements = rows.map(row => row.plain().measurement())
   expect every_output(measurements, choices.policy(), prefix)
     == every_output(measurements, choices.policy(), engineering)
 }
@@ -552,14 +554,14 @@ test "a column of each size agrees with the model, in every style" {
     middle = Input { coefficient: :plain(47), exponent }
     large = Input { coefficient: :plain(8125), exponent }
     rows = [
-      Sample { is_negative: false, value: small, plus: small, minus: none },
-      Sample { is_negative: true, value: middle, plus: small, minus: middle },
-      Sample { is_negative: false, value: large, plus: middle, minus: none },
+      Row { value: small, sources: [Source { plus: small }] },
+      Row { is_negative: true, value: middle, sources: [Source { plus: small, minus: middle }] },
+      Row { value: large, sources: [Source { plus: middle }] },
     ]
 
     for count in 1..=rows.size {
-      check_single(rows[count - 1], choices)
-      check_column(rows[..count], choices)
+      check_row(rows[count - 1], choices)
+      check_rows(rows[..count], choices)
     }
   }
 }
@@ -574,15 +576,13 @@ test "every uncertainty up to 1100 agrees with the model" {
   }
 
   for digits in 0..=1100 {
-    sample = Sample {
+    row = Row {
       is_negative: digits % 2 == 1,
-      value: Input { coefficient: :plain(u16(9000 + digits)), exponent: -3 },
-      plus: Input { coefficient: :plain(u16(digits)), exponent: -3 },
-      minus: none,
+      value: thousandths(9000 + digits),
+      sources: [Source { plus: thousandths(digits) }],
     }
 
-    text = sample.measurement().round(choices.policy()).to_text(choices.style())
-    _ = check_printed(text, Row { sample }, choices)
+    check_text(row, choices)
   }
 }
 
@@ -591,15 +591,15 @@ test "parts and their total read back as the model's answer" (row: Row, choices:
 }
 
 // Random parts are seldom alike in size, and then the total is little more than the largest.
-test "so do parts of about one size" (sample: Sample, sides: [(u8, u8)], choices: Choices) {
-  exponent = sample.plus.exponent
+test "so do parts of about one size" (row: Row, sides: [(u8, u8)], choices: Choices) {
+  exponent = row.sources[0].plus.exponent
   later = sides.map(((plus, minus)) => Source {
     plus: Input { coefficient: :plain(200 * u16(plus)), exponent },
     minus: Input { coefficient: :plain(200 * u16(minus)), exponent },
     is_labelled: plus % 2 == 0,
   })
 
-  check_row(Row { sample, later }, choices, each(Detail.all))
+  check_row(Row { ..row, sources: row.plain().sources + later }, choices, each(Detail.all))
 }
 
 test "so does a column of rows with any parts" (rows: List<Row>, choices: Choices) {
@@ -619,18 +619,13 @@ test "every fifth total up to 1100 agrees with the model, and so does one that's
   detail = each(Detail.all)
   hair = Input { coefficient: :plain(each(0, 1)), exponent: -7 }
   for fifth in 0..=220 {
-    sample = Sample {
-      is_negative: false,
-      value: Input { coefficient: :plain(u16(9000 + fifth)), exponent: 0 },
-      plus: Input { coefficient: :plain(u16(3 * fifth)), exponent: 0 },
-      minus: none,
-    }
+    sources = [
+      Source { plus: ones(3 * fifth) },
+      Source { plus: ones(4 * fifth), is_labelled: true },
+      Source { plus: hair, is_labelled: true },
+    ]
 
-    second = Input { coefficient: :plain(u16(4 * fifth)), exponent: 0 }
-    later = [second, hair].map(plus => Source { plus, minus: none, is_labelled: true })
-    row = Row { sample, later }
-    text = row.round(choices.policy(), detail).to_text(choices.style())
-    _ = check_printed(text, row, choices, detail)
+    check_text(Row { value: ones(9000 + fifth), sources }, choices, detail)
   }
 }
 
@@ -651,8 +646,6 @@ test "a limit near the last place agrees with the model, and never adds a decima
   }
 }
 
-fn thousandths(count: Int) -> Input { Input { coefficient: :plain(u16(count)), exponent: -3 } }
-
 // Under these limits, an uncertainty of 0.005, 0.05 or 0.5 is a tie between vanishing and not.
 test "every fifth uncertainty or total up to 1100 agrees with the model, under each limit" {
   choices = Choices {
@@ -666,19 +659,13 @@ test "every fifth uncertainty or total up to 1100 agrees with the model, under e
 
   for fifth in 0..=220 {
     value = thousandths(9000 + 5 * fifth)
-    sample = Sample { is_negative: false, value, plus: thousandths(5 * fifth), minus: none }
-    pair = Row {
-      sample: Sample { ..sample, plus: thousandths(3 * fifth) },
-      later: [Source { plus: thousandths(4 * fifth), minus: none, is_labelled: true }],
-    }
+    single = Row { value, sources: [Source { plus: thousandths(5 * fifth) }] }
+    check_text(single, choices)
 
-    for (row, detail) in [
-      (Row { sample }, Detail.parts),
-      (pair, Detail.parts),
-      (pair, Detail.total),
-    ] {
-      text = row.round(choices.policy(), detail).to_text(choices.style())
-      _ = check_printed(text, row, choices, detail)
+    first = Source { plus: thousandths(3 * fifth) }
+    second = Source { plus: thousandths(4 * fifth), is_labelled: true }
+    for detail in Detail.all {
+      check_text(Row { value, sources: [first, second] }, choices, detail)
     }
   }
 }
