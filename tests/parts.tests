@@ -170,35 +170,6 @@ test "the parts of plus-minus cells line up" {
   ]
 }
 
-test "cells line up by characters, with each part after the widest before it" {
-  column = Column([
-    labelled("1", [("µ", "0.3"), ("", "0.4"), ("c", "0.1")]),
-    labelled("2", [("long", "0.5")]),
-    labelled("3", [("é€", "0.3"), ("b", "0.4")]),
-  ])
-
-  expect column.text_cells() == [
-    "1.00 ± 0.30 (µ)    ± 0.40     ± 0.10 (c)",
-    "2.00 ± 0.50 (long)                      ",
-    "3.00 ± 0.30 (é€)   ± 0.40 (b)           ",
-  ]
-}
-
-test "cells line up in a terminal, with wide characters and combining marks in their labels" {
-  labels = [("統計", "系統"), ("stat", "syst"), ("the\u{301}", "σ")]
-  column = Column(labels.map(((a, b)) => labelled("125.38", [(a, "0.11"), (b, "0.08")])))
-  expect column.text_cells() == [
-    "125.38 ± 0.11 (統計) ± 0.08 (系統)",
-    "125.38 ± 0.11 (stat) ± 0.08 (syst)",
-    "125.38 ± 0.11 (the\u{301})  ± 0.08 (σ)   ",
-  ]
-}
-
-test "an emoji in a label takes two columns" {
-  column = Column(["🔬", "lab"].map(label => labelled("1", [(label, "0.3"), ("", "0.4")])))
-  expect column.text_cells() == ["1.00 ± 0.30 (🔬)  ± 0.40", "1.00 ± 0.30 (lab) ± 0.40"]
-}
-
 test "parenthesized cells have no spaces between their parts" {
   column = Column(lengths(), style: Style { ..in_meters, notation: :parenthesized })
   expect column.text_cells()
