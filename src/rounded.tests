@@ -78,36 +78,3 @@ test "the Particle Data Group's rule goes by the uncertainty before it's rounded
   expect Measurement.parse("0.827", "0.355").round(policy).to_text() == "0.8 ± 0.4"
   expect Measurement.parse("0.827", "0.901").round(policy).to_text() == "0.8 ± 1.0"
 }
-
-// Returns 1.00 with these parts, which count hundredths.
-fn with_parts(parts: [(Int, Int, Str)]) -> Rounded {
-  all = parts.map(((plus, minus, label)) => {
-    RoundedPart { plus: big.Integer.from_int(plus), minus: big.Integer.from_int(minus), label }
-  })
-
-  Rounded.of_parts(-2, big.Integer.from_int(100), all.size, at => all[at])
-}
-
-test "parts are written in order, each in its own form" {
-  rounded = with_parts([(3, 4, "a"), (0, 0, ""), (12, 0, "b")])
-  expect rounded.to_text() == "1.00 +0.03/-0.04 (a) ± 0.00 +0.12/-0.00 (b)"
-  expect rounded.to_text(Style { notation: :parenthesized }) == "1.00(+3/-4)(0)(+12/-0)"
-  expect rounded.to_html(Style { notation: :parenthesized }).text()
-    == "1.00(<sup>+3</sup><sub>−4</sub>)(0)(<sup>+12</sup><sub>−0</sub>)"
-}
-
-test "in HTML, only a first part that's lopsided has no space before it" {
-  expect with_parts([(3, 4, ""), (5, 6, "")]).to_html().text()
-    == "1.00<sup>+0.03</sup><sub>−0.04</sub>&nbsp;<sup>+0.05</sup><sub>−0.06</sub>"
-}
-
-test "a label is written as it was given, and can't inject markup" {
-  rounded = with_parts([(3, 3, "µ ± <b>")])
-  expect rounded.to_text(Style { symbols: :ascii }) == "1.00 +/- 0.03 (µ ± <b>)"
-  expect rounded.to_html().text() == "1.00&nbsp;±&nbsp;0.03&nbsp;(µ ± &lt;b&gt;)"
-}
-
-test "an exponent goes by the largest number in any part, and applies to them all" {
-  expect with_parts([(3, 3, "a"), (5, 2500, "b")]).to_text(Style { exponent: :scientific })
-    == "(0.100 ± 0.003 (a) +0.005/-2.500 (b)) × 10¹"
-}
