@@ -18,7 +18,7 @@ test "the largest and smallest exponents work" {
   expect smallest.to_text(Style { symbols: :ascii }) == "(1.23450 +/- 0.00010)e-2147483644"
 }
 
-test "an exact value may have the largest exponent too" {
+test "an exact value may have the largest exponent" {
   exact = Measurement(Number(15, 0x7fff_ffff), Number(0)).round()
   expect exact.to_text(Style { symbols: :ascii }) == "(1.5 +/- 0.0)e2147483648"
 }

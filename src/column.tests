@@ -48,7 +48,7 @@ test "an exact zero doesn't widen the cells" {
   expect column.html_cells()[1].text() == "0&nbsp;±&nbsp;0"
 }
 
-test "an exact zero is bare under a prefix too" {
+test "an exact zero is bare under a prefix" {
   style = Style { exponent: :prefix, unit: "m", notation: :parenthesized }
   expect column_of([("4712.6", "47"), ("0.00", "0")], style).texts() == ["4.713(47) km", "0(0) km"]
 }

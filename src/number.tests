@@ -41,7 +41,7 @@ test "leading zeros before the point don't count against the limit" {
   expect Number.parse("0.1e5000") == Number(1, 4999)
 }
 
-test "every other digit counts, and a zero counts as if it ended in 1" {
+test "all but leading zeros count against the limit, and a zero counts as if it ended in 1" {
   text = each("0.123456E+06", "1.23450", "0.000001", "0e5", "0.000000")
   expect Number.parse(text, max_digits: 5) fails :too_many_digits(5)
   expect Number.parse("0e4", max_digits: 5) == Number(0, 4)

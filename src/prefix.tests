@@ -31,7 +31,7 @@ test "with no unit there's an exponent, since a lone m would read as meters" {
   expect ratio.to_text(Style { ..style, unit: "m" }) == "(12.3 ± 1.2) mm"
 }
 
-test "a count doesn't get a lone k either" {
+test "a count with no unit doesn't get a lone k" {
   expect written("47123", "120", prefixed("")) == "(47.12 ± 0.12) × 10³"
   count = Measurement.parse("47120", "120").round()
   expect count.to_text(Style { exponent: :prefix, notation: :parenthesized }) == "47.12(12) × 10³"
@@ -87,7 +87,7 @@ test "a power in words, or a dotted abbreviation, isn't taken for a product" {
   expect_exponent(unit)
 }
 
-test "nor is one that's spelled some other way" {
+test "an unusual spelling of a power or an abbreviation isn't taken for a product" {
   unit = each(
     "m (squared)",
     "m Squared",
@@ -105,7 +105,7 @@ test "nor is one that's spelled some other way" {
   expect_exponent(unit)
 }
 
-test "a product that's spelled much like those still takes a prefix" {
+test "a product that looks like an abbreviation or a power in words takes a prefix" {
   unit = each("N.m", "m.s-1", "N s", "m per second squared", "g/cu cm", "g.pc")
   expect_prefix(unit)
 }
@@ -116,7 +116,7 @@ test "a unit takes a prefix if it's divided by a number, or multiplied with a cr
   expect_prefix(unit)
 }
 
-test "so does a product with a no-break space, a thin space or two spaces" {
+test "a product with a no-break space, a thin space or two spaces takes a prefix" {
   space = each("\u{a0}", "\u{2009}", "  ")
   unit = each("N{space}m", "m{space}s⁻¹")
   expect_prefix(unit)
@@ -127,7 +127,7 @@ test "a power or a prefixed unit keeps the exponent, whatever its spaces and div
   expect_exponent(unit)
 }
 
-test "so does a unit that's divided by nothing" {
+test "a unit that's divided by nothing keeps the exponent" {
   unit = each("m/", "m /", "m/ ", "m / ")
   expect_exponent(unit)
 }
@@ -237,7 +237,7 @@ test "any product of units takes a prefix, whatever divides it" (first: u8, fact
 
 // No list could have every way to write a power or a unit's name, in every language. So a prefix is
 // right only if each word is known to be a unit.
-test "an unknown word could mean anything, so it keeps the exponent" (
+test "an unknown word after a space or a dot could mean anything, so it keeps the exponent" (
   first: u8,
   factors: List<Factor>,
   letters: List<u8>,
@@ -285,7 +285,7 @@ test "neither spacing nor the choice of a times sign decides whether a unit take
   }
 }
 
-test "a divisor never decides either, whatever it is" (first: u8, divisor: Text) {
+test "a divisor never decides whether a unit takes a prefix" (first: u8, divisor: Text) {
   unit = pick(metric_units, first)
   expect for_unit(3, "{unit}/1{divisor}") == "k"
   expect for_unit(3, "{unit}²/1{divisor}") is none

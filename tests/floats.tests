@@ -14,7 +14,7 @@ test "a 32-bit float is rounded by the digits that it prints with" {
   expect of_f32s(9.81, 0.1, Policy { ..rounding_up, digits: :significant(1) }) == "9.8 ± 0.1"
 }
 
-test "so are parts that are made from 32-bit floats, and their total" {
+test "parts made from 32-bit floats, and their total, are rounded by their printed digits" {
   parts = [Part.of_float(F32(0.3)), Part.of_float(F32(0.4))]
   gravity = Measurement.of_parts(Number.of_float(F32(9.81)), parts)
   expect gravity.round(rounding_up).to_text() == "9.81 ± 0.30 ± 0.40"

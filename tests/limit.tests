@@ -93,7 +93,7 @@ test "the limit gives way only as far as it must, to keep an uncertainty from va
   expect written("0", "0.0023", policy: two_decimals) == "0.000 ± 0.002"
 }
 
-test "it gives way for either side, but not for one that was zero" {
+test "the limit gives way for either side, but not for one that was zero" {
   expect Measurement.parse_lopsided("10", "5", "0.003").round(two_decimals).to_text()
     == "10.000 +5.000/-0.003"
   expect Measurement.parse_lopsided("10", "0.003", "5").round(two_decimals).to_text()
@@ -102,7 +102,7 @@ test "it gives way for either side, but not for one that was zero" {
     == "25.00 +0.02/-0.00"
 }
 
-test "it gives way for a part or a total only if that's written" {
+test "the limit gives way for a part or a total only if that's written" {
   // The total is 0.005, which is a tie.
   small = unlabelled("12.3446", ["0.003", "0.004"])
   expect small.round(two_decimals).to_text() == "12.345 ± 0.003 ± 0.004"

@@ -11,12 +11,15 @@ test "what's printed reads back as the model's answer" (row: Row, choices: Choic
   check_row(row.plain(), choices)
 }
 
-test "so does each row of a column, with one exponent" (rows: List<Row>, choices: Choices) {
+test "each row of a column reads back as the model's answer, with one exponent" (
+  rows: List<Row>,
+  choices: Choices,
+) {
   check_rows(rows.map(Row.plain), choices)
 }
 
 // A random row seldom has all three numbers zero.
-test "so does an exact zero, singly or anywhere in a column" (
+test "an exact zero reads back as the model's answer, singly or anywhere in a column" (
   rows: List<Row>,
   choices: Choices,
   exponents: [SmallExponent; 3],
@@ -105,7 +108,11 @@ test "parts and their total read back as the model's answer" (row: Row, choices:
 }
 
 // Random parts are seldom alike in size, and then the total is little more than the largest.
-test "so do parts of about one size" (row: Row, sides: [(u8, u8)], choices: Choices) {
+test "parts of about one size read back as the model's answer" (
+  row: Row,
+  sides: [(u8, u8)],
+  choices: Choices,
+) {
   exponent = row.sources[0].plus.exponent
   later = sides.map(((plus, minus)) => Source {
     plus: Input { coefficient: :plain(200 * u16(plus)), exponent },
@@ -116,7 +123,10 @@ test "so do parts of about one size" (row: Row, sides: [(u8, u8)], choices: Choi
   check_row(Row { ..row, sources: row.plain().sources + later }, choices, each(Detail.all))
 }
 
-test "so does a column of rows with any parts" (rows: List<Row>, choices: Choices) {
+test "a column of rows with any parts reads back as the model's answer" (
+  rows: List<Row>,
+  choices: Choices,
+) {
   check_rows(rows, choices, each(Detail.all))
 }
 

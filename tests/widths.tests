@@ -3,7 +3,7 @@
 import uncertainty { Column, Measurement, Number, Part, Style, Symbols }
 import ./helpers { labelled }
 
-test "cells line up by characters, with each part after the widest before it" {
+test "each part of a cell starts after the widest part before it in any row" {
   column = Column([
     labelled("1", [("µ", "0.3"), ("", "0.4"), ("c", "0.1")]),
     labelled("2", [("long", "0.5")]),
