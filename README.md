@@ -1,42 +1,54 @@
 # uncertainty
 
-A Stet package that writes measurements with only the digits that they support. It rounds the uncertainty first, ends the value at the same decimal place, and chooses an exponent or a metric prefix. The arithmetic is exact and decimal. It writes plain text or HTML, for one value or a column of them. An uncertainty may have several labelled parts, which are written one by one or as their total.
+This Stet package writes measurements for scientific and engineering reports, with only the digits that they support. You give it a value and its uncertainty, such as 9.81264 and 0.0296. It rounds the uncertainty first, ends the value at the same decimal place, and writes `9.813 ± 0.030` as plain text or HTML. All of its arithmetic is exact and decimal.
 
 ## Getting started
-Add it to your program with `stet add DIR lab/uncertainty`, where DIR is this folder. It builds HTML, so put the line `  may use Html` below its entry in your package.stet.
+Add the package to your program with `stet add DIR lab/uncertainty`, where DIR is this folder. It builds HTML, so put the line `  may use Html` below its entry in your package.stet. Then make a measurement, round it and write it:
 
 ```stet
-import lab/uncertainty { Column, Measurement, Number, Part, Policy, Style }
+import lab/uncertainty { Measurement }
 
 fn main() {
-  gravity = Measurement.parse("9.81264", "0.0296").round()
-  Console.print(gravity.to_text())  // 9.813 ± 0.030
-  Console.print(gravity.to_text(Style { notation: :parenthesized, unit: "m/s²" }))  // 9.813(30) m/s²
-
-  mass = Measurement.parse_lopsided("125.094e9", "0.42e9", "0.96e9").round(Policy { digits: :pdg })
-  style = Style { exponent: :prefix, unit: "eV" }
-  Console.print(mass.to_text(style))  // (125.1 +0.4/-1.0) GeV
-  Console.print(mass.to_html(style).text())  // (125.1<sup>+0.4</sup><sub>−1.0</sub>)&nbsp;GeV
-
-  parts = [Part.parse("0.1123", label: "stat"), Part.parse("0.0794", label: "syst")]
-  higgs = Measurement.of_parts(Number.parse("125.3812"), parts)
-  Console.print(higgs.round().to_text())  // 125.38 ± 0.11 (stat) ± 0.08 (syst)
-  Console.print(higgs.round_total().to_text())  // 125.38 ± 0.14
-
-  lengths = [Measurement.of_floats(3.21e-7, 4e-9), Measurement.of_floats(1.2345e-5, 1.1e-7)]
-  column = Column(lengths, style: Style { exponent: :engineering, unit: "m" })
-  Console.print(column.text_heading())  // 10⁻⁶ m
-  for cell in column.text_cells() { Console.print(cell) }
-  //  0.3210 ± 0.0040
-  // 12.35   ± 0.11
+  gravity = Measurement.parse("9.81264", "0.0296")
+  Console.print(gravity.round().to_text())  // 9.813 ± 0.030
 }
 ```
 
-demo/main.stet is a longer example.
+To see a short lab report, run `stet run demo/main.stet` in this folder. It has units, a lopsided uncertainty, HTML and a table.
 
-A new version may add a field to one of the package's values. A program that takes such a value apart field by field, as in `Measurement { value, plus, minus } = m`, then needs a small edit: end the pattern with `..`, as in `Measurement { value, plus, minus, .. } = m`. Other programs keep working unchanged.
+## Other common jobs
+Each of these examples can be the body of `main`, once you've imported the names that it uses.
+
+A `Policy` says how to round, and a `Style` says how to write the result.
+
+```stet
+resistor = Measurement.parse("4712.6", "47").round(Policy { digits: :significant(1) })
+Console.print(resistor.to_text(Style { exponent: :prefix, unit: "Ω" }))  // (4.71 ± 0.05) kΩ
+```
+
+An uncertainty may have several labelled parts, which you can write one by one or as their total.
+
+```stet
+parts = [Part.parse("0.1123", label: "stat"), Part.parse("0.0794", label: "syst")]
+mass = Measurement.of_parts(Number.parse("125.3812"), parts)
+Console.print(mass.round().to_text())  // 125.38 ± 0.11 (stat) ± 0.08 (syst)
+Console.print(mass.round_total().to_text())  // 125.38 ± 0.14
+```
+
+A `Column` gives several measurements one exponent, and lines them up for a table.
+
+```stet
+lengths = [Measurement.of_floats(3.21e-7, 4e-9), Measurement.of_floats(1.2345e-5, 1.1e-7)]
+column = Column(lengths, style: Style { exponent: :engineering, unit: "m" })
+Console.print(column.text_heading())  // 10⁻⁶ m
+for cell in column.text_cells() { Console.print(cell) }
+//  0.3210 ± 0.0040
+// 12.35   ± 0.11
+```
 
 ## Calls
+A *lopsided* uncertainty has different distances above and below the value, as in `125.1 +0.4/-1.0`.
+
 | To | Call |
 |-|-|
 | Make a measurement | `Measurement.parse(value, uncertainty)`, `.parse_lopsided(value, plus, minus)` or `.of_floats(value, uncertainty)` |
@@ -50,12 +62,14 @@ A new version may add a field to one of the package's values. A program that tak
 
 Making a number, a part or a measurement fails with a `Problem` for text that isn't a decimal number, a float that isn't finite, or a negative uncertainty. It also fails for text that would have more than 5,000 digits when written out in full, such as `1e5000`, unless you pass a larger `max_digits` to `Number.parse`. Leading zeros before the point don't count, so 0.12345 has five digits and 0.001 has three. A zero counts as if its last digit were 1, so `0e5000` is refused too. `Measurement.of_parts` fails with a `PartsProblem` if there are no parts, or two have the same label. Rounding and writing can't fail.
 
+If you take one of the package's values apart in a pattern, end it with `..`, as in `Measurement { value, plus, minus, .. } = m`. Some values have private fields, and a new version may add more.
+
 ## Floats
 A float counts as the decimal that it prints as, whether it's an `F32` or an `F64`, and one call may have both. Pass an `F32` as it is, since an `F64` keeps all of its digits, and `F64(x)` turns a 32-bit 9.81 into 9.8100004196167.
 
 **The noise in a computed float counts as measured.** 3 × 0.1 prints as 0.30000000000000004, so with `rounds_uncertainty_up` that uncertainty is 0.31. If that matters, round it yourself and pass the text.
 
-A bare whole number such as 1500, or any other `Int`, counts as the nearest `F64`, so `1 / 2` is 0. To keep every digit of one above 2^53, use `Number(n)`. One that's too large for an `Int` needs a point or an exponent, as in `1e20`.
+A bare whole number such as 1500, or any other `Int`, counts as the nearest `F64`. To keep every digit of one above 2^53, use `Number(n)`. One that's too large for an `Int` needs a point or an exponent, as in `1e20`. Whole numbers are divided first, so `1 / 2` is 0.
 
 ## Parts and their total
 The total's upper side is the square root of the sum of the squares of the parts' upper sides, and its lower side is found likewise. **This assumes that the sources are independent.** If they're correlated, work out the total yourself.
