@@ -166,9 +166,7 @@ fn of_total(policy: Policy, total: Total) -> Place? {
   place = place_of_total_digits(policy, total, leading)
   proof total_survives_at_its_own_place(policy, total.sum(), place)
   limit = limit_above(policy, place) else return place
-  kept = place_that_keeps_total(policy, total, leading, limit)
-  proof total_survives_at_its_own_place(policy, total.sum(), kept + 1)
-  kept
+  place_that_keeps_total(policy, total, leading, limit)
 }
 
 // Returns the finest place at which a total doesn't have too many digits. Its own first digit isn't
@@ -233,6 +231,8 @@ fn place_that_keeps_total(policy: Policy, total: Total, leading: Place, limit: P
   while not policy.count_of_total(total, place + 1).is_zero() {
     invariant place < limit and not total_vanishes(policy, total.sum(), place)
 
+    // So this step stops short of the limit, where the total vanishes.
+    prove not total_vanishes(policy, total.sum(), place + 1)
     place += 1
   }
 

@@ -54,6 +54,7 @@ proof fn only_a_limit_ends_higher(
   claim by_a.place <= by_b.place or is_past_limit(a, by_a.place - 1)
 
   if by_b.place < by_a.place {
+    // These cover several parts, which go by their total, and then a single one.
     only_a_limit_ends_totals_higher(measurement, a, b, by_a.place, by_b.place)
     finer_is_too_fine(a, measurement.plus, by_b.place, by_a.place - 1)
     finer_is_too_fine(a, measurement.minus, by_b.place, by_a.place - 1)

@@ -68,6 +68,7 @@ fn Total.squares_of_halves(self, place: Place) -> Squares {
   // digits that no later side reaches, which can't carry any more.
   var sum = Squares { count: big.Integer.from_int(0), place: -(1 << 58), is_exact: true }
   for at, side in @sides {
+    // Despite the dropped digits, the sum so far is the exact one, rounded down once.
     invariant sum.are_floor_of(4 * root.squares(@sides[..at]))
 
     spec before = sum
