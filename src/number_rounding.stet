@@ -18,8 +18,8 @@ internal fn Number.count_at(self, place: Place, mode: Round) -> big.Integer {
   claim result.value() == exact.units(self, place, mode)
 
   // The exponent may be billions of places away, so no power of ten is made that isn't needed.
-  if @coefficient.is_zero() { return @coefficient }
-  if place <= @exponent { return @coefficient.mul(ten_to(@exponent - place)) }
+  if @coefficient.is_zero() or place == @exponent { return @coefficient }
+  if place < @exponent { return @coefficient.mul(ten_to(@exponent - place)) }
 
   // A number that's under a tenth of a unit rounds the same way, however far under it is.
   dropped = min(place - @exponent, digit_count(@coefficient) + 1)

@@ -65,7 +65,8 @@ fn extent_of(rounded: Rounded) -> Extent? {
   var longest = number.digit_count(rounded.value)
   for at in 0..rounded.part_count() {
     part = rounded.part(at)
-    longest = max(longest, max(number.digit_count(part.plus), number.digit_count(part.minus)))
+    larger = if part.plus.compare(part.minus) >= 0 { part.plus } else { part.minus }
+    longest = max(longest, number.digit_count(larger))
   }
 
   Extent { leading: rounded.place + longest - 1, last: rounded.place }
