@@ -231,8 +231,6 @@ fn place_that_keeps_total(policy: Policy, total: Total, leading: Place, limit: P
   while not policy.count_of_total(total, place + 1).is_zero() {
     invariant place < limit and not total_vanishes(policy, total.sum(), place)
 
-    // So this step stops short of the limit, where the total vanishes.
-    prove not total_vanishes(policy, total.sum(), place + 1)
     place += 1
   }
 

@@ -3,7 +3,7 @@
 import big
 import ./exact
 import ./number { Number, Place }
-import ./policy_spec { rounds_side, rounds_total, vanishes }
+import ./policy_spec { rounds_side, rounds_total, total_vanishes, vanishes }
 import ./total { Total }
 
 pub type DigitCount = u8 where it >= 1
@@ -48,6 +48,7 @@ internal fn Policy.count_of(self, side: Number, place: Place) -> big.Integer {
 // The same, for a total.
 internal fn Policy.count_of_total(self, total: Total, place: Place) -> big.Integer {
   claim rounds_total(self, result.value(), total.sum(), place)
+  claim if total.sum() > 0 { result.is_zero() == total_vanishes(self, total.sum(), place) }
 
   total.count_at(place, @uncertainty_mode())
 }
