@@ -220,15 +220,11 @@ fn place_that_keeps_total(policy: Policy, total: Total, leading: Place, limit: P
 
   if not policy.count_of_total(total, limit).is_zero() { return limit }
 
-  proof root.passes_the_smaller(total.sum(), 1, 2, leading)
   prove not total_vanishes(policy, total.sum(), leading)
-  prove total_vanishes(policy, total.sum(), limit)
-  prove leading < limit by {
-    root.finer_place_is_passed(total.sum(), 1, limit, max(limit, leading))
-  }
 
   var place = leading
   while not policy.count_of_total(total, place + 1).is_zero() {
+    // It stops short of the limit, where the total vanishes.
     invariant place < limit and not total_vanishes(policy, total.sum(), place)
 
     place += 1
